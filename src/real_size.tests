@@ -1,0 +1,20 @@
+test "a size has a number, a unit and perhaps a direction" {
+  expect RealSize.parse("6 cm") == RealSize { meters: 0.06, side: :longest, label: "6 cm" }
+  expect RealSize.parse(" 0.8um wide ")
+    == RealSize { meters: 8e-7, side: :width, label: "0.8 µm wide" }
+  expect RealSize.parse("8.849e3\u{a0}m tall")
+    == RealSize { meters: 8849.0, side: :height, label: "8,849 m tall" }
+}
+
+test "the same length in two units is exactly equal" (count: u16) {
+  centimeters = Int(count) + 1
+  expect RealSize.parse("{centimeters} cm").meters
+    == RealSize.parse("{centimeters / 100}.{(centimeters % 100).zero_pad(2)} m").meters
+}
+
+test "a size that can't be understood is refused" {
+  expect RealSize.parse(each("", "cm", "6", "1,500 m", "6 cm long or so", "NaN m")) fails :malformed
+  expect RealSize.parse("6 furlongs") fails :unknown_unit
+  expect RealSize.parse("6 cm round") fails :unknown_direction
+  expect RealSize.parse(each("0 m", "-1 m", "1e-51 m", "1e48 km", "1e308 ly")) fails :out_of_range
+}

@@ -1,0 +1,73 @@
+// The units of length that curators write and the ruler shows.
+
+// A unit is `factor` times ten to the power `exponent`, in meters. The rows go from small to large.
+pub table Unit      | symbol: Str | plural: Str          | exponent: Int | factor: F64     | hint: Str {
+  femtometer        | "fm"        | "femtometers"        | -15           | 1.0             | "a million to the nanometer"
+  picometer         | "pm"        | "picometers"         | -12           | 1.0             | "a thousand to the nanometer"
+  nanometer         | "nm"        | "nanometers"         | -9            | 1.0             | "a million to the millimeter"
+  micrometer        | "µm"        | "micrometers"        | -6            | 1.0             | "a thousand to the millimeter"
+  millimeter        | "mm"        | "millimeters"        | -3            | 1.0             | "a thousand to the meter"
+  centimeter        | "cm"        | "centimeters"        | -2            | 1.0             | "a hundred to the meter"
+  meter             | "m"         | "meters"             | 0             | 1.0             | "each about one long stride"
+  kilometer         | "km"        | "kilometers"         | 3             | 1.0             | "each a thousand meters"
+  astronomical_unit | "au"        | "astronomical units" | 11            | 1.495978707     | "each from Earth to the Sun"
+  light_year        | "ly"        | "light-years"        | 15            | 9.4607304725808 | "each as far as light goes in a year"
+}
+
+// Micrometers can also be typed with a u, or with the Greek mu in place of the micro sign.
+pub fn Unit.from_symbol(symbol: Str) -> Unit? {
+  if symbol is "um" | "\u{3bc}m" { return :micrometer }
+  Unit.all.first_where(unit => unit.symbol == symbol)
+}
+
+// Returns the largest unit that fits in a length, or the smallest unit if none does.
+pub fn Unit.largest_within(meters: F64) -> Unit {
+  Unit.all.last_where(unit => unit.to_meters(1.0) <= meters) else :femtometer
+}
+
+// This moves the decimal point instead of multiplying, so that 70 cm is exactly equal to 0.7 m.
+pub fn Unit.to_meters(self, amount: F64) -> F64 {
+  (digits, exponent) = decimal_digits(amount)
+  F64.from_decimal(digits, exponent + @exponent) * @factor
+}
+
+fn decimal_digits(number: F64) -> (Int, Int) {
+  number.decimal_digits() else panic("lengths are finite")
+}
+
+// Writes a number that isn't negative as a visitor would expect it: 0.25, 8,849 or 3×10¹².
+pub fn number_text(number: F64) -> Text {
+  if number == 0.0 or 1e-4 <= number < 1e9 {
+    (whole, fraction) = number.without_exponent().cut('.')
+    grouped = (whole.to_int() else panic("it has at most nine digits")).with_commas()
+    return if fraction is some(places) { "{grouped}.{places}" } else { grouped }
+  }
+
+  (digits, exponent) = decimal_digits(number)
+  places = "{digits}".size - 1
+  "{F64.from_decimal(digits, -places)}×10{superscript(exponent + places)}"
+}
+
+fn superscript(number: Int) -> Text {
+  raised_digits = "⁰¹²³⁴⁵⁶⁷⁸⁹".char_list()
+  var text = ""
+  for character in "{number}".chars {
+    text.push_char(if character.to_digit(10) is some(digit) { raised_digits[digit] } else { '⁻' })
+  }
+
+  text
+}
+
+// Writes a positive number to two significant digits.
+pub fn rough_number_text(number: F64) -> Text {
+  (digits, exponent) = decimal_digits(number)
+  dropped = max("{digits}".size - 2, 0)
+  kept = digits.mul_div(1, 10.pow(dropped), :half_up) else panic("dividing can't overflow")
+  number_text(F64.from_decimal(kept, exponent + dropped))
+}
+
+// Writes a length to two significant digits, in the unit that suits it.
+pub fn rough_length_text(meters: F64) -> Text {
+  unit = Unit.largest_within(meters)
+  "{rough_number_text(meters / unit.to_meters(1.0))} {unit.symbol}"
+}

@@ -1,0 +1,148 @@
+// Reads SVG path data, which is the `d` attribute that drawing programs export.
+import scan { Scanner }
+import vectors { vec2 }
+import ./curves { Arc, Curve, Point }
+
+// What's drawn without lifting the pen. A closed one ends where it starts.
+pub type Subpath = List<Curve>
+
+// The command that drew the last curve, and its last control point, for S and T to mirror.
+type LastControl = cubic(Point) | quadratic(Point) | neither
+
+type Pen {
+  position: Point = vec2(0.0, 0.0),
+  subpath_start: Point = vec2(0.0, 0.0),
+  last_control: LastControl = :neither,
+  current: Subpath = [],
+  finished: List<Subpath> = [],
+}
+
+const digits = ascii_set("0123456789")
+const separators = ascii_set(" \t\r\n,")
+const commands = ascii_set("MLHVCSQTAZmlhvcsqtaz")
+
+pub fn parse(text: Str) -> List<Subpath> {
+  var scanner = scan.new(text), pen = Pen {}
+  if scanner.skip_to_token() is not some('M' | 'm') { fail scanner.error("expected M") }
+
+  while scanner.peek_byte() is some(letter) {
+    if not commands.has(letter) { fail scanner.error("expected a path command") }
+    _ = scanner.next()
+    pen.obey(letter, edit scanner)
+    while has_more_numbers(edit scanner) {
+      pen.obey(repeated(letter) else fail scanner.error("expected a path command"), edit scanner)
+    }
+  }
+
+  pen.lift()
+  pen.finished
+}
+
+// The command that's meant by more numbers with no letter before them.
+fn repeated(letter: u8) -> u8? {
+  match letter {
+    'M' => 'L'
+    'm' => 'l'
+    'Z' | 'z' => none
+    else => letter
+  }
+}
+
+fn Pen.obey(edit self, letter: u8, edit scanner: Scanner) {
+  start = @position
+  origin = if letter is 'a'..='z' { start } else { vec2(0.0, 0.0) }
+  last_control = replace(edit @last_control, :neither)
+  match letter.lower_ascii() {
+    'm' => {
+      @lift()
+      @position = origin + read_point(edit scanner)
+      @subpath_start = @position
+    }
+    'l' => @line_to(origin + read_point(edit scanner))
+    'h' => @line_to(vec2(origin.x + read_number(edit scanner), start.y))
+    'v' => @line_to(vec2(start.x, origin.y + read_number(edit scanner)))
+    'c' => @finish_cubic(origin + read_point(edit scanner), origin, edit scanner)
+    's' => {
+      control = if last_control is :cubic(point) { start + (start - point) } else { start }
+      @finish_cubic(control, origin, edit scanner)
+    }
+    'q' => @finish_quadratic(origin + read_point(edit scanner), origin, edit scanner)
+    't' => {
+      control = if last_control is :quadratic(point) { start + (start - point) } else { start }
+      @finish_quadratic(control, origin, edit scanner)
+    }
+    'a' => {
+      arc = read_arc(edit scanner)
+      @position = origin + read_point(edit scanner)
+      @current.append(arc.curves(start, @position))
+    }
+    'z' => {
+      if start != @subpath_start { @line_to(@subpath_start) }
+      @lift()
+    }
+    else => panic("the caller checks that the letter is a command")
+  }
+}
+
+fn Pen.line_to(edit self, end: Point) { @draw(Curve.line(@position, end)) }
+
+fn Pen.finish_cubic(edit self, first_control: Point, origin: Point, edit scanner: Scanner) {
+  second_control = origin + read_point(edit scanner)
+  end = origin + read_point(edit scanner)
+  @draw(Curve { start: @position, first_control, second_control, end })
+  @last_control = :cubic(second_control)
+}
+
+fn Pen.finish_quadratic(edit self, control: Point, origin: Point, edit scanner: Scanner) {
+  @draw(Curve.quadratic(@position, control, origin + read_point(edit scanner)))
+  @last_control = :quadratic(control)
+}
+
+fn Pen.draw(edit self, curve: Curve) {
+  @current.push(curve)
+  @position = curve.end
+}
+
+fn Pen.lift(edit self) {
+  if not @current.is_empty() { @finished.push(replace(edit @current, [])) }
+}
+
+fn has_more_numbers(edit scanner: Scanner) -> Bool {
+  scanner.skip_while(separators)
+  scanner.peek_byte() is some('0'..='9' | '.' | '+' | '-')
+}
+
+// A number ends as soon as it can't go on, so "1.5.5-2" is three of them.
+fn read_number(edit scanner: Scanner) -> F64 {
+  scanner.skip_while(separators)
+  start = scanner.offset()
+  skip_signed_digits(edit scanner)
+  if scanner.eat(".") { scanner.skip_while(digits) }
+  if scanner.eat("e") or scanner.eat("E") { skip_signed_digits(edit scanner) }
+  scanner.text_since(start).to_float() else fail scanner.error_at(start, "expected a number")
+}
+
+fn skip_signed_digits(edit scanner: Scanner) {
+  _ = scanner.eat("-") or scanner.eat("+")
+  scanner.skip_while(digits)
+}
+
+fn read_point(edit scanner: Scanner) -> Point {
+  x = read_number(edit scanner)
+  vec2(x, read_number(edit scanner))
+}
+
+fn read_arc(edit scanner: Scanner) -> Arc {
+  radii = read_point(edit scanner)
+  degrees = read_number(edit scanner)
+  is_large = read_flag(edit scanner)
+  Arc { radii, degrees, is_large, is_clockwise: read_flag(edit scanner) }
+}
+
+// A flag is one digit, and needs no separator after it.
+fn read_flag(edit scanner: Scanner) -> Bool {
+  scanner.skip_while(separators)
+  if scanner.eat("1") { return true }
+  if scanner.eat("0") { return false }
+  fail scanner.error("expected an arc's flag, which is 0 or 1")
+}

@@ -20,8 +20,22 @@ test "it prints the plan" with scenarios {
     Herring  0.3 m
     Whale    30 m long
 
+    1 gap, where an object is more than 10 times the size of the one before it:
+    After    Before  Jump  Add objects of about
+    Herring  Whale   ×100  3 m
+
     """
   with_tool(() => { expect run_command("sea.json") == CommandResult { stdout } })
+}
+
+test "the curator chooses what counts as a gap" with scenarios {
+  with_tool(() => {
+    expect run_command("sea.json --gap 100").stdout
+      .ends_with("No gaps: no object is more than 100 times the size of the one before it.\n")
+    expect run_command("sea.json --gap 4").stdout
+      .ends_with("Krill    Herring  ×5    13 cm\nHerring  Whale    ×100  95 cm, 3 m, 9.5 m\n")
+    expect run_command("sea.json --gap 1").exit_code == 2
+  })
 }
 
 test "a missing or mistaken exhibit is reported" with scenarios {

@@ -1,0 +1,32 @@
+// Finds where two neighbors are too different in size for a visitor to compare them.
+import ./exhibit { Object }
+
+// How many times larger than its neighbor an object may be.
+pub type MaxRatio = F64 where 2.0 <= it <= 1e100, "has to be from 2 to 1e100"
+
+// `larger` is the position of the object that ends the gap.
+pub data Gap { larger: Size, ratio: F64, suggested_meters: List<F64> }
+
+// Without this, rounding could make a step of exactly the largest ratio count as a gap.
+const rounding_allowance = 1.000_000_000_001
+
+// The objects are in order of size.
+pub fn find(objects: [Object], max_ratio: MaxRatio) -> List<Gap> {
+  var gaps = List<Gap>()
+  for larger in 1..objects.size {
+    smaller_meters = objects[larger - 1].size.meters
+    ratio = objects[larger].size.meters / smaller_meters
+    if ratio > max_ratio * rounding_allowance {
+      gaps.push(Gap { larger, ratio, suggested_meters: bridge(smaller_meters, ratio, max_ratio) })
+    }
+  }
+
+  gaps
+}
+
+// Returns the fewest sizes that would close a gap, in equal steps of magnification.
+fn bridge(smaller_meters: F64, ratio: F64, max_ratio: MaxRatio) -> List<F64> {
+  var steps = 2
+  while ratio > max_ratio.powi(steps) * rounding_allowance { steps += 1 }
+  List.filled_by(steps - 1, index => smaller_meters * ratio.pow(F64(index + 1) / F64(steps)))
+}

@@ -1,0 +1,71 @@
+// Fits captions on the screen, and says how much there is to read.
+import unicode
+import unicode/wrapping
+import ./camera
+import ./exhibit { Object }
+
+pub const font_size = 24.0
+pub const line_width = camera.screen_width - 2.0 * camera.margin
+
+const lines_per_page = 2
+
+// As much of a caption as is shown at once. `characters` is how much a visitor has to read.
+pub data Page { lines: List<Text>, characters: Size }
+
+// The name and size stay above every page, and are read with the first. So an object with no
+// caption still has a page.
+pub fn pages(object: Object) -> List<Page> {
+  var pages = wrap(object.caption)
+    .chunks(lines_per_page)
+    .map(lines => Page { lines, characters: reading_length(lines.join(" ")) })
+  if pages.is_empty() { pages.push(Page { lines: [], characters: 0 }) }
+  pages[0].characters += reading_length(object.name) + reading_length(object.size.label)
+  pages
+}
+
+// A Chinese or Japanese character takes longer to read than a letter does, and counts as two.
+fn reading_length(text: Str) -> Size { unicode.display_width(text) }
+
+fn wrap(caption: Str) -> List<Text> {
+  if caption.is_empty() { return [] }
+  wrapping
+    .at_spaces(caption, line_width, text => text_width(text, font_size))
+    .flat_map(line => break_anywhere(line))
+}
+
+// Breaks a line that has no spaces to break at. One that fits is returned whole.
+fn break_anywhere(line: Str) -> List<Text> {
+  var lines: List<Text> = [""], used = 0.0
+  for grapheme in unicode.graphemes(line) {
+    width = text_width(grapheme, font_size)
+    if used + width > line_width {
+      lines.push("")
+      used = 0.0
+    }
+
+    lines[lines.size - 1].add(grapheme)
+    used += width
+  }
+
+  lines
+}
+
+// The viewer chooses the font, so this is an estimate for Helvetica or Arial that errs on the wide
+// side.
+pub fn text_width(text: Str, size: F64) -> F64 {
+  F64(text.char_list().sum(sixteenths_wide)) * size / 16.0
+}
+
+fn sixteenths_wide(character: Char) -> Int {
+  match character {
+    ' ' | '.' | ',' | '\'' | 'f' | 'i' | 'j' | 'l' | 't' | 'I' => 5
+    'm' | 'w' | 'M' | 'W' | '@' | '%' | '—' | '…' => 16
+    'a'..='z' | '0'..='9' => 9
+    'A'..='Z' => 13
+    else => match unicode.char_width(character) {
+      0 => 0
+      1 => if unicode.is_upper(character) { 15 } else { 11 }
+      else => 18
+    }
+  }
+}

@@ -3,12 +3,17 @@ import cli
 import io
 import system
 import ./exhibit { Exhibit, ExhibitError }
+import ./film { Film, TooShort }
 import ./gaps { MaxRatio }
+import ./pace { Pace, PerSecond }
 import ./report
 
 // Plans one continuous zoom past objects of very different sizes.
 data Options {
   exhibit: cli.File,
+  time: Duration?,  // the running time, such as 90s or 2m30s. Without it, the shortest possible
+  fps: PerSecond = 24,  // frames a second
+  reading_speed: PerSecond = 15,  // characters that a visitor reads in a second
   gap: MaxRatio = 10.0,  // list neighbors that differ in size by more than this many times
 }
 
@@ -16,9 +21,12 @@ Options is cli.Cli { exhibit as "EXHIBIT", gap as "--gap RATIO" }
 
 fn run(options: Options) {
   exhibit = Exhibit.parse(io.read(options.exhibit.path()))
-  io.with_stdout(
-    print => print("{report.running_order(exhibit)}\n{report.gap_list(exhibit, options.gap)}")
-  )
+  pace = Pace { frame_rate: options.fps, reading_speed: options.reading_speed }
+  var film = Film.shortest(exhibit, pace)
+  if options.time is some(time) { film.stretch_to(time) }
+
+  plan = "{report.running_order(film)}\n{report.gap_list(exhibit, options.gap)}"
+  io.with_stdout(print => print(plan))
 }
 
 fn report_error(exit_code: u8, message: Str) -> u8 {
@@ -29,6 +37,8 @@ fn main() -> u8 {
   options = cli.read<Options>("krill") catch e { return cli.report(e) }
   run(options) catch failure {
     return match failure {
+      TooShort(e) =>
+        report_error(1, "the running time is too short: this exhibit needs {e.shortest}")
       ExhibitError(e) => report_error(2, "{options.exhibit.text()}: {e.message}")
       io.Error(e) => report_error(3, "{e}")
     }

@@ -15,10 +15,11 @@ fn with_tool(scene: fn()) {
 
 test "it prints the plan" with scenarios {
   stdout = """
-    Object   Size
-    Krill    6 cm
-    Herring  0.3 m
-    Whale    30 m long
+    Object   Size       Caption at   For  Frames
+    Krill    6 cm             0.0s  1.7s  1-39
+    Herring  0.3 m            3.8s  1.9s  91-134
+    Whale    30 m long        8.2s  2.9s  197-265
+    Running time: 11.1s, in 265 frames at 24 a second.
 
     1 gap, where an object is more than 10 times the size of the one before it:
     After    Before  Jump  Add objects of about
@@ -26,6 +27,18 @@ test "it prints the plan" with scenarios {
 
     """
   with_tool(() => { expect run_command("sea.json") == CommandResult { stdout } })
+}
+
+test "a running time is met, or refused as too short" with scenarios {
+  with_tool(() => {
+    expect run_command("sea.json --time 1m --fps 30").stdout
+      .contains("Running time: 60.0s, in 1,800 frames at 30 a second.")
+    stderr = "krill: the running time is too short: this exhibit needs 11.1s\n"
+    expect run_command("sea.json --time 11s") == CommandResult { exit_code: 1, stderr }
+    expect run_command("sea.json --time 11.1s").exit_code == 0
+    expect run_command("sea.json --time 11s --reading-speed 20").exit_code == 0
+    expect run_command("sea.json --fps 0").exit_code == 2
+  })
 }
 
 test "the curator chooses what counts as a gap" with scenarios {

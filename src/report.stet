@@ -1,13 +1,31 @@
 // What the command prints for the curator.
 import unicode
 import ./exhibit { Exhibit }
+import ./film { Film }
 import ./gaps { MaxRatio }
 import ./units
 
-pub fn running_order(exhibit: Exhibit) -> Text {
-  var rows: List<List<Text>> = [["Object", "Size"]]
-  for object in exhibit.objects { rows.push([object.name, object.size.label]) }
-  unicode.format_table(rows, [])
+pub fn running_order(film: Film) -> Text {
+  var rows: List<List<Text>> = [["Object", "Size", "Caption at", "For", "Frames"]], elapsed = 0
+  for scene in film.scenes {
+    start = elapsed + scene.approach_frames
+    elapsed += scene.frames()
+    rows.push([
+      scene.object.name,
+      scene.object.size.label,
+      seconds_text(film, start),
+      seconds_text(film, scene.reading_frames()),
+      "{start + 1}-{elapsed}",
+    ])
+  }
+
+  lines = unicode.format_table(rows, [:left, :left, :right, :right])
+  frames = "{elapsed.with_noun("frame")} at {film.pace.frame_rate} a second"
+  "{lines}Running time: {seconds_text(film, elapsed)}, in {frames}.\n"
+}
+
+fn seconds_text(film: Film, frames: Int) -> Text {
+  "{film.pace.time_for(frames).float_seconds().to_fixed(1)}s"
 }
 
 pub fn gap_list(exhibit: Exhibit, max_ratio: MaxRatio) -> Text {

@@ -1,0 +1,111 @@
+// The plan of the zoom: a scene for each object, timed to the frame.
+import ./camera { View }
+import ./captions { Page }
+import ./exhibit { Exhibit, Object }
+import ./layout { Stop }
+import ./pace { Pace, is_time_to_read, share_out }
+
+// The frames for which a page is fully shown. Fading in and out takes none of them.
+pub data Reading { page: Page, frames: Size }
+
+// The camera takes `approach_frames` to come from the last stop, and then lingers for the readings.
+pub data Scene { object: Object, stop: Stop, approach_frames: Size, readings: List<Reading> }
+
+pub fn Scene.reading_frames(self) -> Int { @readings.sum(reading => reading.frames) }
+
+pub fn Scene.frames(self) -> Int { @approach_frames + @reading_frames() }
+
+spec fn is_readable(scene: Scene, pace: Pace) -> Bool {
+  scene.readings.size > 0 and every reading in scene.readings {
+    is_time_to_read(pace, reading.frames, reading.page.characters)
+  }
+}
+
+spec fn length(scene: Scene) -> Int {
+  scene.approach_frames + scene.readings.sum(reading => reading.frames)
+}
+
+pub type Film {
+  pub readonly title: Text,
+  pub readonly pace: Pace,
+  pub readonly scenes: List<Scene>,
+}
+  claim @scenes.size > 0
+  claim every i in 1..@scenes.size {
+    @scenes[i - 1].object.size.meters <= @scenes[i].object.size.meters
+  }
+  claim every scene in @scenes { is_readable(scene, @pace) }
+
+pub data TooShort { shortest: Duration }
+
+// Plans the shortest film in which every caption can be read.
+pub fn Film.shortest(exhibit: Exhibit, pace: Pace) -> Film {
+  claim result.pace == pace and result.scenes.size == exhibit.objects.size
+  claim every i, scene in result.scenes { identical(scene.object, exhibit.objects[i]) }
+
+  stops = layout.arrange(exhibit.objects)
+  var scenes = List<Scene>()
+  for i, object in exhibit.objects {
+    approach_frames = if i == 0 {
+      0
+    } else {
+      approach(stops[i - 1].departure, stops[i].arrival, pace)
+    }
+
+    scenes.push(Scene { object, stop: stops[i], approach_frames, readings: readings(object, pace) })
+  }
+
+  Film { title: exhibit.title, pace, scenes }
+}
+
+fn approach(from: View, to: View, pace: Pace) -> Int { pace.frames_to_zoom(to.width / from.width) }
+
+fn readings(object: Object, pace: Pace) -> List<Reading> {
+  captions.pages(object).map(page => Reading { page, frames: pace.frames_to_read(page.characters) })
+}
+
+pub fn Film.frames(self) -> Int {
+  claim result == @scenes.sum(length)
+
+  @scenes.sum(scene => scene.frames())
+}
+
+// Makes the film run for a time, to the frame, by lingering longer for each caption.
+pub fn Film.stretch_to(edit self, time: Duration) {
+  claim fails == (time.micros() * @pace.frame_rate < (old @scenes).sum(length) * 1_000_000)
+  claim if succeeds {
+    @scenes.sum(length) == (time.micros() * @pace.frame_rate) / 1_000_000
+  }
+
+  claim @pace == old @pace and @scenes.size == (old @scenes).size
+  claim every i, scene in @scenes { is_lengthened(scene, (old @scenes)[i]) }
+
+  spare = @pace.frames_within(time) - @frames()
+  if spare < 0 { fail TooShort { shortest: @pace.time_for(@frames()) } }
+
+  shares = share_out(spare, @scenes.map(scene => scene.reading_frames()))
+  var scenes = List<Scene>()
+  for i, scene in @scenes { scenes.push(scene.lengthened(shares[i])) }
+  @scenes = scenes
+}
+
+// Nothing differs but that pages may be shown for longer.
+spec fn is_lengthened(after: Scene, before: Scene) -> Bool {
+  identical(after, Scene { ..before, readings: after.readings })
+    and after.readings.size == before.readings.size
+    and every i, reading in after.readings {
+      reading.page == before.readings[i].page and reading.frames >= before.readings[i].frames
+    }
+}
+
+fn Scene.lengthened(self, spare: Int) -> Scene {
+  claim is_lengthened(result, self) and length(result) == length(self) + spare
+
+  shares = share_out(spare, @readings.map(reading => reading.frames))
+  var longer = List<Reading>()
+  for i, reading in @readings {
+    longer.push(Reading { ..reading, frames: reading.frames + shares[i] })
+  }
+
+  Scene { ..self, readings: longer }
+}

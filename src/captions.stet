@@ -50,6 +50,11 @@ fn break_anywhere(line: Str) -> List<Text> {
   lines
 }
 
+// Returns the preferred font size, or a smaller one if a line would be too wide in it.
+pub fn size_to_fit(line: Str, preferred: F64, width: F64 = line_width) -> F64 {
+  if text_width(line, preferred) <= width { preferred } else { width / text_width(line, 1.0) }
+}
+
 // The viewer chooses the font, so this is an estimate for Helvetica or Arial that errs on the wide
 // side.
 pub fn text_width(text: Str, size: F64) -> F64 {

@@ -71,9 +71,5 @@ fn curve_text(curve: Curve) -> Text {
   "C{[curve.first_control, curve.second_control, curve.end].map(point_text).join(" ")}"
 }
 
-// Whole numbers are within a tenth of a pixel, even when an object fills the screen.
-fn point_text(point: Point) -> Text { "{rounded(point.x)} {rounded(point.y)}" }
-
-fn rounded(coordinate: F64) -> Int {
-  coordinate.round().to_int() else panic("a control point is never far from its curve's box")
-}
+// Viewers draw in single precision. Rounding any further would distort a thin outline's short side.
+fn point_text(point: Point) -> Text { "{F32(point.x)} {F32(point.y)}" }

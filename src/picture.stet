@@ -1,0 +1,85 @@
+// Draws a shot as an SVG frame.
+import colors { Color }
+import markup
+import ./camera { View, floor, margin, screen_height, screen_width }
+import ./captions
+import ./film { Film }
+import ./shots { Caption, Shot }
+
+const bright = colors.rgb(0xee, 0xf6, 0xfa)
+
+// For objects with no color of their own. Neighbors contrast.
+const palette = [
+  colors.rgb(0x7f, 0xe0, 0xa8),
+  colors.rgb(0xff, 0xd2, 0x7a),
+  colors.rgb(0x7c, 0xc8, 0xff),
+  colors.rgb(0xff, 0x9c, 0x8a),
+  colors.rgb(0xc9, 0xb0, 0xff),
+]
+
+pub fn draw(film: Film, shot: Shot) -> Text {
+  var objects = List<Html>()
+  for scene in 0..=shot.scene {
+    if is_on_screen(film, scene, shot.view) { objects.push(draw_object(film, scene, shot.view)) }
+  }
+
+  frame: Html = """
+    <svg xmlns="http://www.w3.org/2000/svg" viewBox="0 0 {screen_width} {screen_height}" width="1920" height="1080" font-family="Helvetica, Arial, sans-serif" text-rendering="geometricPrecision">
+    <linearGradient id="sea" x2="0" y2="1"><stop stop-color="#04121f"/><stop offset="1" stop-color="#0b3a58"/></linearGradient>
+    <rect width="{screen_width}" height="{screen_height}" fill="#030d17"/>
+    <rect width="{screen_width}" height="{floor}" fill="url(#sea)"/>
+    {objects}
+    {draw_caption(film, shot.caption)}
+    </svg>
+
+    """
+  frame.xml()
+}
+
+fn color_of(film: Film, scene: Size) -> Color {
+  film.scenes[scene].object.color else palette[scene % palette.size]
+}
+
+fn is_on_screen(film: Film, scene: Size, view: View) -> Bool {
+  place = film.scenes[scene].stop.place
+  place.right() > view.left
+    and place.left < view.right()
+    and view.pixels(max(place.width, place.height)) >= 0.05
+}
+
+fn draw_object(film: Film, scene: Size, view: View) -> Html {
+  outline = film.scenes[scene].object.outline
+  place = film.scenes[scene].stop.place
+  color = color_of(film, scene)
+  (x, y) = (view.screen_x(place.left), floor - view.pixels(place.height))
+  scale = view.pixels(place.width) / outline.width
+
+  // The line thins as an object shrinks, or it would make a speck look larger than it is.
+  stroke = min(view.pixels(max(place.width, place.height)) / 50.0, 1.6) / scale
+  """
+    <g class="object" transform="translate({x.round_to(3)} {y.round_to(3)}) scale({scale})" stroke="{color}" stroke-width="{stroke.round_to(2)}" stroke-linejoin="round" stroke-linecap="round">
+    <title>{film.scenes[scene].object.name}</title>
+    <path d="{outline.closed_paths}" fill="{color}" fill-opacity="0.45"/>
+    <path d="{outline.open_paths}" fill="none"/>
+    </g>
+    """
+}
+
+fn draw_caption(film: Film, caption: Caption) -> Html {
+  scene = film.scenes[caption.scene]
+  var lines = List<Html>()
+  for row, line in scene.readings[caption.page].page.lines {
+    lines.push("""
+      <text x="{margin}" y="{108 + 31 * row}" font-size="{captions.font_size}">{line}</text>
+      """)
+  }
+
+  (name, size) = (scene.object.name, scene.object.size.label)
+  font_size = captions.size_to_fit("{name}  {size}", 42.0)
+  """
+    <g class="caption" opacity="{caption.opacity.round_to(3)}" fill="{bright}">
+    <text x="{margin}" y="68" font-size="{font_size}" fill="{color_of(film, caption.scene)}"><tspan class="name">{name}</tspan><tspan dx="0.8em" font-size="60%">{size}</tspan></text>
+    {lines}
+    </g>
+    """
+}

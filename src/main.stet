@@ -1,9 +1,10 @@
-// The command: it reads an exhibit, and prints the plan of its zoom.
+// The command: it reads an exhibit, prints the plan of its zoom, and saves the frames.
 import cli
 import io
 import system
 import ./exhibit { Exhibit, ExhibitError }
 import ./film { Film, TooShort }
+import ./folder
 import ./gaps { MaxRatio }
 import ./pace { Pace, PerSecond }
 import ./report
@@ -11,19 +12,27 @@ import ./report
 // Plans one continuous zoom past objects of very different sizes.
 data Options {
   exhibit: cli.File,
+  out: cli.File?,  // save the frames here, in place of any earlier ones. Without it, only plan
   time: Duration?,  // the running time, such as 90s or 2m30s. Without it, the shortest possible
   fps: PerSecond = 24,  // frames a second
   reading_speed: PerSecond = 15,  // characters that a visitor reads in a second
   gap: MaxRatio = 10.0,  // list neighbors that differ in size by more than this many times
 }
 
-Options is cli.Cli { exhibit as "EXHIBIT", gap as "--gap RATIO" }
+Options is cli.Cli {
+  exhibit as "EXHIBIT", out as "-o --out FOLDER", gap as "--gap RATIO"
+}
 
 fn run(options: Options) {
+  // A running time that's refused leaves the folder as it was.
+  claim before folder.save(_, _) { options.time is none or Film.stretch_to returned _ }
+  claim never uses files except [files.read, folder.save]
+
   exhibit = Exhibit.parse(io.read(options.exhibit.path()))
   pace = Pace { frame_rate: options.fps, reading_speed: options.reading_speed }
   var film = Film.shortest(exhibit, pace)
   if options.time is some(time) { film.stretch_to(time) }
+  if options.out is some(out) { folder.save(film, out.path()) }
 
   plan = "{report.running_order(film)}\n{report.gap_list(exhibit, options.gap)}"
   io.with_stdout(print => print(plan))

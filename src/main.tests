@@ -1,5 +1,5 @@
 // These tests run the real main on a simulated machine.
-import server/scenarios { CommandResult, run_command, write_file }
+import server/scenarios { CommandResult, check_concurrent, read_file, run_command, write_file }
 
 const sea = """
   \{"title": "Sea", "objects": [
@@ -66,5 +66,39 @@ test "an exhibit may begin with a byte-order mark" with scenarios {
   with_tool(() => {
     write_file("marked.json", "\u{feff}{sea}")
     expect run_command("marked.json") == run_command("sea.json")
+  })
+}
+
+test "it saves a frame for each moment of the running time" with scenarios {
+  with_tool(() => {
+    expect run_command("sea.json --fps 1 --time 20s --out film").exit_code == 0
+    expect read_file("film/frame-000001.svg")?.contains("Krill") == true
+    expect read_file("film/frame-000020.svg")?.contains("It eats krill.") == true
+    expect read_file("film/frame-000021.svg") is none
+  })
+}
+
+test "a new film replaces the old one's frames, and nothing else" with scenarios {
+  with_tool(() => {
+    expect run_command("sea.json --fps 1 --time 20s --out film").exit_code == 0
+    write_file("film/frame-1.svg", "mine")
+    expect run_command("sea.json --fps 1 --time 1s --out film").exit_code == 1
+    expect read_file("film/frame-000020.svg") is not none
+    expect run_command("sea.json --fps 1 --time 19s --out film").exit_code == 0
+    expect read_file("film/frame-000020.svg") is none
+    expect read_file("film/frame-1.svg") == "mine"
+  })
+}
+
+test "a folder that can't be made is reported" with scenarios {
+  with_tool(() => {
+    expect run_command("sea.json --out sea.json").exit_code == 3
+    expect read_file("sea.json") == sea
+  })
+}
+
+test "two runs into one folder act as if one ran after the other" with scenarios {
+  with_tool(() => {
+    check_concurrent("sea.json --fps 1 --out film", "sea.json --fps 1 --time 15s --out film")
   })
 }

@@ -19,8 +19,12 @@ expect_text() {
 }
 
 echo '{"objects": [{"name": "Krill", "size": "6 cm", "outline": "M0 0h4v1z"}]}' > krill.json
-expect_exit 0 "$PROGRAM" krill.json
+expect_exit 0 "$PROGRAM" krill.json --time 2s --out film
 expect_text out Krill
+expect_text film/frame-000048.svg Krill
+
+expect_exit 1 "$PROGRAM" krill.json --time 1s
+expect_text err 'too short'
 
 expect_exit 3 "$PROGRAM" missing
 expect_text err 'no such file or folder'

@@ -1,0 +1,31 @@
+// Saves a film as a folder of numbered frames.
+import io
+import ./film { Film }
+import ./picture
+import ./shots
+
+// An earlier film's frames are removed first, so that even a run that's cut short can't leave a mix
+// of two films. Frames can be made again, so they aren't synced.
+pub fn save(film: Film, folder: Path) {
+  io.make_folders(folder)
+  _lock = io.lock("{folder}/")
+  for name in io.list_names(folder) {
+    if is_frame_name(name) { io.remove("{folder}/{name}", durable: false) }
+  }
+
+  var number = 0
+  shots.each_shot(film, shot => {
+    number += 1
+    io.save("{folder}/{frame_name(number)}", picture.draw(film, shot), durable: false)
+  })
+}
+
+fn frame_name(number: Int) -> Text { "frame-{number.zero_pad(6)}.svg" }
+
+fn is_frame_name(name: Str) -> Bool {
+  digits = name.trim_prefix("frame-").trim_suffix(".svg")
+  digits.to_int() is some(number) and number > 0 and name == frame_name(number)
+}
+
+expect is_frame_name(each("frame-000001.svg", "frame-1234567.svg"))
+expect not is_frame_name(each("frame-1.svg", "frame-000001.png", "000001", "frame-final.svg"))

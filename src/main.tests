@@ -102,3 +102,16 @@ test "two runs into one folder act as if one ran after the other" with scenarios
     check_concurrent("sea.json --fps 1 --out film", "sea.json --fps 1 --time 15s --out film")
   })
 }
+
+const ocean: [u8] = embed "../examples/ocean.json"
+
+test "the ocean example has two gaps" with scenarios {
+  with_tool(() => {
+    write_file("ocean.json", ocean)
+    expect run_command("ocean.json --time 3m").stdout.ends_with("""
+      Copepod       Antarctic krill  ×20   1.3 cm
+      Burj Khalifa  Mount Everest    ×11   2.7 km
+
+      """)
+  })
+}

@@ -4,6 +4,7 @@ import markup
 import ./camera { View, floor, margin, screen_height, screen_width }
 import ./captions
 import ./film { Film }
+import ./ruler
 import ./shots { Caption, Shot }
 
 const bright = colors.rgb(0xee, 0xf6, 0xfa)
@@ -29,6 +30,7 @@ pub fn draw(film: Film, shot: Shot) -> Text {
     <rect width="{screen_width}" height="{screen_height}" fill="#030d17"/>
     <rect width="{screen_width}" height="{floor}" fill="url(#sea)"/>
     {objects}
+    {ruler.draw(shot.view)}
     {draw_caption(film, shot.caption)}
     </svg>
 

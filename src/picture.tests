@@ -84,6 +84,41 @@ test "objects in a frame share one scale, keep their shapes and don't overlap" (
   }
 }
 
+const unit_meters: List<(Text, F64)> = [
+  ("fm", 1e-15),
+  ("pm", 1e-12),
+  ("nm", 1e-9),
+  ("µm", 1e-6),
+  ("mm", 1e-3),
+  ("cm", 1e-2),
+  ("m", 1.0),
+  ("km", 1e3),
+  ("au", 1.495979e11),
+  ("ly", 9.46073e15),
+]
+
+// Reads a length such as "1,500 km" or "2×10⁻⁵ fm", in meters.
+fn read_length(label: Str) -> F64 {
+  var plain = label.replace(",", "").replace("×10", "e").replace("⁻", "-")
+  for digit, raised in "⁰¹²³⁴⁵⁶⁷⁸⁹".char_list() { plain = plain.replace("{raised}", "{digit}") }
+  (amount, symbol) = plain.cut(' ')
+  unit = unit_meters.first_where(pair => symbol == pair.0) else panic("it's a unit")
+  numbers(amount)[0] * unit.1
+}
+
+test "the ruler's numbers are true to the objects above it" (sketches: Sketches) {
+  for frame in frames_of(exhibit_of(sketches)) {
+    seen = objects_in(frame).last() else continue  // It's an empty stretch.
+    scale = pixels_per_meter(seen, sketch_of(seen.name, sketches))
+    ticks = all_between(frame, `<text class="tick" x="`, "</text>")
+    expect ticks.size >= 3
+    for tick in ticks {
+      (x, label) = (numbers(tick.cut('"').0)[0], all_between(tick, ">", "<")[0])
+      expect x.is_near(80.0 + scale * read_length(label), 0.01)
+    }
+  }
+}
+
 test "objects come on screen and are named in order of size, each once" (sketches: Sketches) {
   frames = frames_of(exhibit_of(sketches))
   expected = List

@@ -12,6 +12,8 @@ pub fn Place.right(self) -> F64 { @left + @width }
 
 pub fn Place.middle(self) -> F64 { @left + @width / 2.0 }
 
+pub fn Place.longest_side(self) -> F64 { max(@width, @height) }
+
 // While the caption is up, the camera drifts from `arrival` to `departure`.
 pub data Stop { place: Place, arrival: View, departure: View }
 

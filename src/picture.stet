@@ -4,6 +4,7 @@ import markup
 import ./camera { View, floor, margin, screen_height, screen_width }
 import ./captions
 import ./film { Film }
+import ./labels
 import ./ruler
 import ./shots { Caption, Shot }
 
@@ -31,7 +32,7 @@ pub fn draw(film: Film, shot: Shot) -> Text {
     <rect width="{screen_width}" height="{floor}" fill="url(#sea)"/>
     {objects}
     {ruler.draw(shot.view)}
-    {draw_caption(film, shot.caption)}
+    {draw_caption(film, shot.caption, shot.view)}
     </svg>
 
     """
@@ -46,7 +47,7 @@ fn is_on_screen(film: Film, scene: Size, view: View) -> Bool {
   place = film.scenes[scene].stop.place
   place.right() > view.left
     and place.left < view.right()
-    and view.pixels(max(place.width, place.height)) >= 0.05
+    and view.pixels(place.longest_side()) >= 0.05
 }
 
 fn draw_object(film: Film, scene: Size, view: View) -> Html {
@@ -57,7 +58,7 @@ fn draw_object(film: Film, scene: Size, view: View) -> Html {
   scale = view.pixels(place.width) / outline.width
 
   // The line thins as an object shrinks, or it would make a speck look larger than it is.
-  stroke = min(view.pixels(max(place.width, place.height)) / 50.0, 1.6) / scale
+  stroke = min(view.pixels(place.longest_side()) / 50.0, 1.6) / scale
   """
     <g class="object" transform="translate({x.round_to(3)} {y.round_to(3)}) scale({scale})" stroke="{color}" stroke-width="{stroke.round_to(2)}" stroke-linejoin="round" stroke-linecap="round">
     <title>{film.scenes[scene].object.name}</title>
@@ -67,7 +68,7 @@ fn draw_object(film: Film, scene: Size, view: View) -> Html {
     """
 }
 
-fn draw_caption(film: Film, caption: Caption) -> Html {
+fn draw_caption(film: Film, caption: Caption, view: View) -> Html {
   scene = film.scenes[caption.scene]
   var lines = List<Html>()
   for row, line in scene.readings[caption.page].page.lines {
@@ -82,6 +83,18 @@ fn draw_caption(film: Film, caption: Caption) -> Html {
     <g class="caption" opacity="{caption.opacity.round_to(3)}" fill="{bright}">
     <text x="{margin}" y="68" font-size="{font_size}" fill="{color_of(film, caption.scene)}"><tspan class="name">{name}</tspan><tspan dx="0.8em" font-size="60%">{size}</tspan></text>
     {lines}
+    {draw_labels(film, caption.scene, view)}
     </g>
     """
+}
+
+fn draw_labels(film: Film, scene: Size, view: View) -> Html {
+  current = film.scenes[scene]
+  var marks = labels.dimension(current.object, current.stop.place, view, color_of(film, scene))
+  if scene > 0 {
+    smaller = film.scenes[scene - 1]
+    marks.add(labels.neighbor(smaller.object, smaller.stop.place, view, color_of(film, scene - 1)))
+  }
+
+  marks
 }

@@ -147,6 +147,26 @@ test "an object is wholly visible for its caption's reading time" (sketches: Ske
   }
 }
 
+test "an object's smaller neighbor is beside it, or ringed if it's a speck" (sketches: Sketches) {
+  exhibit = exhibit_of(sketches)
+  frames = frames_of(exhibit)
+  for i in 1..exhibit.objects.size {
+    smaller = exhibit.objects[i - 1].name
+    for frame in frames.filter(each => headline(each) == exhibit.objects[i].name) {
+      label = all_between(frame, `<g class="neighbor">`, "</g>")[0]
+      expect label.contains(">{smaller}, ")
+      expect objects_in(frame).any(seen => seen.name == smaller and is_in_clear_view(seen))
+        or (label.contains("too small to see") and label.contains("<circle"))
+    }
+  }
+}
+
+test "only a speck is called too small to see" {
+  (size, is_speck) = each(("10 m", false), ("10 km", true))
+  frames = frames_of(Exhibit.new("", [object("1 m"), object(size)]))
+  expect frames[frames.size - 1].contains("Thing, 1 m (too small to see)") == is_speck
+}
+
 test "the curator's words can't become markup" {
   odd = Object { ..object("1 m", caption: "a < b & \u{1}"), name: "</title><script>" }
   frame = frames_of(Exhibit.new("", [odd]))[0]

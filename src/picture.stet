@@ -1,6 +1,7 @@
 // Draws a shot as an SVG frame.
 import colors { Color }
 import markup
+import ./backdrop
 import ./camera { View, floor, margin, screen_height, screen_width }
 import ./captions
 import ./film { Film }
@@ -27,12 +28,11 @@ pub fn draw(film: Film, shot: Shot) -> Text {
 
   frame: Html = """
     <svg xmlns="http://www.w3.org/2000/svg" viewBox="0 0 {screen_width} {screen_height}" width="1920" height="1080" font-family="Helvetica, Arial, sans-serif" text-rendering="geometricPrecision">
-    <linearGradient id="sea" x2="0" y2="1"><stop stop-color="#04121f"/><stop offset="1" stop-color="#0b3a58"/></linearGradient>
-    <rect width="{screen_width}" height="{screen_height}" fill="#030d17"/>
-    <rect width="{screen_width}" height="{floor}" fill="url(#sea)"/>
+    {backdrop.draw(shot.view)}
     {objects}
     {ruler.draw(shot.view)}
     {draw_caption(film, shot.caption, shot.view)}
+    {draw_title(film.title)}
     </svg>
 
     """
@@ -97,4 +97,11 @@ fn draw_labels(film: Film, scene: Size, view: View) -> Html {
   }
 
   marks
+}
+
+fn draw_title(title: Str) -> Html {
+  font_size = captions.size_to_fit(title, 16.0, captions.line_width / 2.0)
+  """
+    <text x="{screen_width - margin}" y="698" font-size="{font_size}" text-anchor="end" fill="#7f9bb0">{title}</text>
+    """
 }

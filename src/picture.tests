@@ -169,6 +169,7 @@ test "only a speck is called too small to see" {
 
 test "the curator's words can't become markup" {
   odd = Object { ..object("1 m", caption: "a < b & \u{1}"), name: "</title><script>" }
-  frame = frames_of(Exhibit.new("", [odd]))[0]
-  expect not frame.contains("<script") and frame.contains("a &lt; b &amp; \u{fffd}")
+  frame = frames_of(Exhibit.new("<script>Sea", [odd]))[0]
+  expect not frame.contains("<script") and frame.contains("&gt;Sea")
+  expect frame.contains("a &lt; b &amp; \u{fffd}")
 }

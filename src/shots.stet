@@ -32,12 +32,15 @@ pub fn each_shot<E>(film: Film, handle: fn(Shot) fails E) {
 
 fn approach_shot(film: Film, scene: Size, progress: F64) -> Shot {
   previous = film.scenes[scene - 1]
-  view = previous.stop.departure.toward(film.scenes[scene].stop.arrival, ease(progress))
+  arrival = film.scenes[scene].stop.arrival
+  view = previous.stop.departure.toward(arrival, ease(progress))
   caption = if progress < 0.5 {
     page = previous.readings.size - 1
     Caption { scene: scene - 1, page, opacity: 1.0 - ease(progress, 0.0, fade) }
   } else {
-    Caption { scene, page: 0, opacity: ease(progress, 1.0 - fade, 1.0) }
+    // Across a wide gap, the object can still be far away when the move is nearly over.
+    nearness = ease(view.width / arrival.width, 0.5, 1.0)
+    Caption { scene, page: 0, opacity: min(ease(progress, 1.0 - fade, 1.0), nearness) }
   }
 
   Shot { scene, view, caption }

@@ -1,5 +1,6 @@
+import ./exhibit { Exhibit }
 import ./pace { Pace }
-import ./samples { Sketches, exhibit_of }
+import ./samples { Sketches, exhibit_of, object }
 
 fn shots_of(film: Film) -> List<Shot> {
   var shots = List<Shot>()
@@ -34,4 +35,13 @@ test "every page is shown in turn" (sketches: Sketches) {
   }
 
   expect shown == expected
+}
+
+test "a caption doesn't appear while its object is still far away" {
+  exhibit = Exhibit.new("", [object("1 fm"), object("6 cm")])
+  film = Film.shortest(exhibit, Pace { frame_rate: 24, reading_speed: 15 })
+  for shot in shots_of(film)
+      .filter(each => each.caption.scene == 1 and each.caption.opacity > 0.0) {
+    expect film.scenes[1].stop.place.left < shot.view.right()
+  }
 }

@@ -1,7 +1,7 @@
 // The plan of the zoom: a scene for each object, timed to the frame.
 import ./camera { View }
 import ./captions { Page }
-import ./exhibit { Exhibit, Object }
+import ./exhibit { Exhibit, ExhibitError, Object }
 import ./layout { Stop }
 import ./pace { Pace, is_time_to_read, share_out }
 
@@ -62,6 +62,18 @@ fn approach(from: View, to: View, pace: Pace) -> Int { pace.frames_to_zoom(to.wi
 
 fn readings(object: Object, pace: Pace) -> List<Reading> {
   captions.pages(object).map(page => Reading { page, frames: pace.frames_to_read(page.characters) })
+}
+
+// A hair that's measured by its width can be drawn so long that the camera pulls back far beyond
+// the objects that follow it.
+pub fn Film.check_nothing_is_dwarfed(self) {
+  dwarfed = @scenes.find_where(scene => scene.stop.place.is_too_small_to_see(scene.stop.departure))
+    else return
+  longest = @scenes[..dwarfed].max_by(scene => scene.stop.place.longest_side())
+    else panic("the first object fills the screen")
+  problem = "it would be too small to see after {longest.object.name}"
+  advice = "Crop that outline, or give the size of its longest side"
+  fail ExhibitError { message: "{@scenes[dwarfed].object.name}: {problem}. {advice}" }
 }
 
 pub fn Film.frames(self) -> Int {

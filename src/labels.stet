@@ -37,7 +37,7 @@ pub fn dimension(object: Object, place: Place, view: View, color: Color) -> Html
 // Names the smaller neighbor, below the floor.
 pub fn neighbor(object: Object, place: Place, view: View, color: Color) -> Html {
   x = view.screen_x(place.middle())
-  remark = if view.pixels(place.longest_side()) < 2.0 { " (too small to see)" } else { "" }
+  remark = if place.is_too_small_to_see(view) { " (too small to see)" } else { "" }
   """
     <g class="neighbor"><path d="M{x.round_to(2)} {floor + 5.0}v11" stroke="{color}"/>
     {centered("{object.name}, {object.size.label}{remark}", x, floor + 35.0, color)}{locator(place, view, color)}</g>

@@ -31,6 +31,7 @@ fn run(options: Options) {
   exhibit = Exhibit.parse(io.read(options.exhibit.path()))
   pace = Pace { frame_rate: options.fps, reading_speed: options.reading_speed }
   var film = Film.shortest(exhibit, pace)
+  film.check_nothing_is_dwarfed()
   if options.time is some(time) { film.stretch_to(time) }
   if options.out is some(out) { folder.save(film, out.path()) }
 

@@ -62,6 +62,23 @@ test "a missing or mistaken exhibit is reported" with scenarios {
   })
 }
 
+test "an object that would be too small to see during its caption is refused" with scenarios {
+  with_tool(() => {
+    write_file(
+      "hair.json",
+      """
+        \{"objects": [
+          \{"name": "Hair", "size": "80 um wide", "outline": "M0 0h1v5000h-1z"},
+          \{"name": "Mite", "size": "0.3 mm", "outline": "M0 0h2v1z"}
+        ]}
+        """,
+    )
+    stderr = "krill: hair.json: Mite: it would be too small to see after Hair. "
+      + "Crop that outline, or give the size of its longest side\n"
+    expect run_command("hair.json") == CommandResult { exit_code: 2, stderr }
+  })
+}
+
 test "an exhibit may begin with a byte-order mark" with scenarios {
   with_tool(() => {
     write_file("marked.json", "\u{feff}{sea}")

@@ -1,14 +1,19 @@
-// Saves a film as a folder of numbered frames.
+// Saves a film as a folder of numbered frames, with a page that plays them.
 import io
+import markup
 import ./film { Film }
 import ./picture
 import ./shots
 
+const player_name = "play-frames.html"
+const player_script: Html = embed "player.html"
+
 // An earlier film's frames are removed first, so that even a run that's cut short can't leave a mix
-// of two films. Frames can be made again, so they aren't synced.
+// of two films, and the player is saved last. All can be made again, so nothing is synced.
 pub fn save(film: Film, folder: Path) {
   io.make_folders(folder)
   _lock = io.lock("{folder}/")
+  io.remove("{folder}/{player_name}", durable: false)
   for name in io.list_names(folder) {
     if is_frame_name(name) { io.remove("{folder}/{name}", durable: false) }
   }
@@ -18,6 +23,23 @@ pub fn save(film: Film, folder: Path) {
     number += 1
     io.save("{folder}/{frame_name(number)}", picture.draw(film, shot), durable: false)
   })
+
+  io.save("{folder}/{player_name}", player(film).text(), durable: false)
+}
+
+fn player(film: Film) -> Html {
+  """
+    <!doctype html>
+    <meta charset="utf-8">
+    <title>{film.title}</title>
+    <img src="{frame_name(1)}" alt="{film.title}">
+    <nav>
+      <button>Pause</button>
+      <input id="position" type="range" aria-label="Frame" min="1" max="{film.frames()}" value="1">
+      <input id="frame-rate" type="hidden" value="{film.pace.frame_rate}">
+    </nav>
+    {player_script}
+    """
 }
 
 fn frame_name(number: Int) -> Text { "frame-{number.zero_pad(6)}.svg" }

@@ -92,6 +92,7 @@ test "it saves a frame for each moment of the running time" with scenarios {
     expect read_file("film/frame-000001.svg")?.contains("Krill") == true
     expect read_file("film/frame-000020.svg")?.contains("It eats krill.") == true
     expect read_file("film/frame-000021.svg") is none
+    expect read_file("film/play-frames.html")?.contains(`max="20"`) == true
   })
 }
 

@@ -10,8 +10,20 @@ pub data Gap { larger: Size, ratio: F64, suggested_meters: List<F64> }
 // Without this, rounding could make a step of exactly the largest ratio count as a gap.
 const rounding_allowance = 1.000_000_000_001
 
+spec fn ends_a_gap(objects: [Object], at: Int, max_ratio: F64) -> Bool {
+  1 <= at < objects.size
+    and objects[at].size.meters / objects[at - 1].size.meters > max_ratio * 1.000_000_000_001
+}
+
 // The objects are in order of size.
 pub fn find(objects: [Object], max_ratio: MaxRatio) -> List<Gap> {
+  claim every gap in result { ends_a_gap(objects, gap.larger, max_ratio) }
+  claim every at in 1..objects.size {
+    if ends_a_gap(objects, at, max_ratio) {
+      any gap in result { gap.larger == at }
+    }
+  }
+
   var gaps = List<Gap>()
   for larger in 1..objects.size {
     smaller_meters = objects[larger - 1].size.meters

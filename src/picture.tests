@@ -147,6 +147,21 @@ test "an object is wholly visible for its caption's reading time" (sketches: Ske
   }
 }
 
+test "every word of a caption is drawn, for long enough to read its page" (sketches: Sketches) {
+  exhibit = exhibit_of(sketches)
+  frames = frames_of(exhibit)
+  for thing in exhibit.objects {
+    drawn = frames
+      .filter(frame => headline(frame) == thing.name)
+      .map(frame => all_between(frame, `font-size="24">`, "<").join(" "))
+    pages = Set.of(drawn).keys()
+    expect pages.join(" ") == thing.caption
+    for page in pages {
+      expect F64(drawn.count(each => each == page)) / 3.0 >= 1.0 + F64(page.size) / 200.0
+    }
+  }
+}
+
 test "an object's smaller neighbor is beside it, or ringed if it's a speck" (sketches: Sketches) {
   exhibit = exhibit_of(sketches)
   frames = frames_of(exhibit)

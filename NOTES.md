@@ -19,3 +19,20 @@
 5. Every object but the smallest is seen beside the one before it, and no two overlap.
 6. The zoom is continuous: the camera never cuts, and never zooms back in.
 7. Every gap that needs another object is listed.
+
+## Other rules
+- Objects of the same size keep the curator's order. Two can't have the same name, in any case.
+- An object is never enlarged to be seen. A speck gets a dashed ring, and a neighbor of under 2
+  pixels, on a screen 1,280 wide, is labeled "too small to see".
+- An exhibit is refused if an object would be that small during its own caption, which only happens
+  after an outline that's hundreds of times longer than the side that was measured.
+- Sizes go from 1e-50 m to 1e50 m, and can't have a comma. An outline stays within 1e9 of its
+  origin, and is at least 1e-9 wide and high. These keep the arithmetic finite.
+- A color can't be transparent.
+- A caption of more than two lines is shown as several pages, each for its own reading time. A name
+  or a title that's too long for its line is set smaller.
+- A move takes 1.2 seconds, plus the square root of the number of powers of ten that it crosses.
+- A running time is rounded down to a whole frame. The times that are printed are rounded up to a
+  tenth of a second.
+- The ruler changes to a larger unit once it's long enough to show two of them.
+- Two runs that save to one folder take turns. One that's cut short leaves no play-frames.html.

@@ -47,29 +47,28 @@ fn roots(a: F64, b: F64, c: F64) -> List<F64> {
 // Part of an ellipse, as SVG describes it.
 pub data Arc { radii: Point, degrees: F64, is_large: Bool, is_clockwise: Bool }
 
-// This follows the SVG specification's notes on implementing arcs. It works where the ellipse is a
-// circle of radius 1, and the origin is midway between the two ends.
+// This works where the ellipse is a circle of radius 1. It measures from the arc's start, since a
+// nearly straight arc's center is so far away that rounding there would lose the whole arc.
 pub fn Arc.curves(self, start: Point, end: Point) -> List<Curve> {
   if start == end { return [] }
   if @radii.x == 0.0 or @radii.y == 0.0 { return [Curve.line(start, end)] }
 
   tilt = @degrees.to_radians()
-  half_chord = (start - end).scale(0.5).rotate(heading(-tilt)).over(@radii.abs())
-  growth = max(half_chord.length(), 1.0)  // An ellipse that can't reach both ends is enlarged.
-  from = half_chord.scale(1.0 / growth)
-  distance = max(1.0 / from.length_squared() - 1.0, 0.0).sqrt()
-  center = from.perpendicular().scale(if @is_large == @is_clockwise { distance } else { -distance })
+  chord = (end - start).rotate(heading(-tilt)).over(@radii.abs())
+  half_chord = chord.x.hypot(chord.y) / 2.0
+  growth = max(half_chord, 1.0)  // An ellipse that can't reach both ends is enlarged.
 
-  first_angle = (from.y - center.y).atan2(from.x - center.x)
-  short_sweep = 2.0 * from.length().atan2(center.length())
+  short_sweep = 2.0 * (half_chord / growth).asin()
   sweep = if @is_large { tau - short_sweep } else { short_sweep }
+  turn = if @is_clockwise { sweep } else { -sweep }
+  bearing = chord.y.atan2(chord.x) - turn / 2.0
   count = (sweep / (pi / 4.0)).ceil().to_int_clamped(1, 8)
-  step = (if @is_clockwise { sweep } else { -sweep }) / F64(count)
+  step = turn / F64(count)
 
   radii = @radii.abs().scale(growth)
   List.filled_by(count, index => {
-    unit_arc(first_angle + step * F64(index), step)
-      .map(point => (center + point).times(radii).rotate(heading(tilt)) + start.mix(end, 0.5))
+    unit_arc(bearing, step * F64(index), step * F64(index + 1))
+      .map(point => start + point.times(radii).rotate(heading(tilt)))
   })
 }
 
@@ -82,12 +81,18 @@ pub fn Curve.map(self, move: fn(Point) -> Point) -> Curve {
   }
 }
 
-// For up to an eighth of a turn, this is within five millionths of the unit circle.
-fn unit_arc(angle: F64, sweep: F64) -> Curve {
-  (start, end) = (heading(angle), heading(angle + sweep))
-  handle = (sweep / 4.0).tan() * 4.0 / 3.0
-  first_control = start + start.perpendicular().scale(handle)
-  Curve { start, first_control, second_control: end - end.perpendicular().scale(handle), end }
+// A pen leaves the origin on a bearing, and goes around a circle of radius 1. This is its path
+// between two amounts of turning, within five millionths if they're up to an eighth of a turn
+// apart.
+fn unit_arc(bearing: F64, from: F64, to: F64) -> Curve {
+  (start, end) = (unit_chord(bearing, from), unit_chord(bearing, to))
+  handle = ((to - from).abs() / 4.0).tan() * 4.0 / 3.0
+  first_control = start + heading(bearing + from).scale(handle)
+  Curve { start, first_control, second_control: end - heading(bearing + to).scale(handle), end }
+}
+
+fn unit_chord(bearing: F64, turn: F64) -> Point {
+  heading(bearing + turn / 2.0).scale(2.0 * (turn.abs() / 2.0).sin())
 }
 
 fn heading(angle: F64) -> Point { vec2(angle.cos(), angle.sin()) }

@@ -38,3 +38,43 @@ test "a tilted ellipse that's too small grows until it reaches both ends" {
     expect points.any(found => (found - expected).length() < 1e-6)
   }
 }
+
+test "an arc of an enormous circle is a straight line between its ends" {
+  radius = each(1e12, 1e16, 1e22, 1e200)
+  (start, end) = (vec2(1.0, 2.0), each(vec2(11.0, 2.0), vec2(-5.0, 10.0)))
+  is_clockwise = each(false, true)
+  arc = Arc { radii: vec2(radius, radius), degrees: each(0.0, 30.0), is_large: false, is_clockwise }
+  [curve] = arc.curves(start, end) else panic("it hardly turns")
+  for t in [0.0, 0.5, 1.0] {
+    expect (curve.point_at(t) - start.mix(end, t)).length() < 1e-9
+  }
+}
+
+type Radius = Int where 1 <= it <= 100
+type Sweep = Int where 1 <= it <= 359
+
+test "an arc between two points of an ellipse follows that ellipse" (
+  radii: (Radius, Radius),
+  tilt: i8,
+  first: i16,
+  sweep: Sweep,
+  is_clockwise: Bool,
+) {
+  size = vec2(F64(radii.0), F64(radii.1))
+  arc = Arc { radii: size, degrees: F64(tilt), is_large: sweep > 180, is_clockwise }
+  turn = F64(if is_clockwise { sweep } else { -sweep })
+  found = arc.curves(on_ellipse(arc, F64(first)), on_ellipse(arc, F64(first) + turn))
+  expect not found.is_empty()
+  for index, curve in found {
+    for t in [0.0, 0.5, 1.0] {
+      expected = on_ellipse(arc, F64(first) + turn * (F64(index) + t) / F64(found.size))
+      expect (curve.point_at(t) - expected).length() < 1e-4
+    }
+  }
+}
+
+fn on_ellipse(arc: Arc, degrees: F64) -> Point {
+  (angle, tilt) = (degrees.to_radians(), arc.degrees.to_radians())
+  (x, y) = (arc.radii.x * angle.cos(), arc.radii.y * angle.sin())
+  vec2(7.0 + x * tilt.cos() - y * tilt.sin(), -3.0 + x * tilt.sin() + y * tilt.cos())
+}

@@ -35,6 +35,7 @@ pub type Film {
     @scenes[i - 1].object.size.meters <= @scenes[i].object.size.meters
   }
   claim every scene in @scenes { is_readable(scene, @pace) }
+  claim every scene in @scenes { layout.is_place_for(scene.stop.place, scene.object) }
 
 pub data TooShort { shortest: Duration }
 

@@ -25,9 +25,14 @@ const spacing = 0.12
 // How much the view widens during a stop, so that the zoom doesn't freeze.
 const drift = 1.06
 
+pub spec fn is_place_for(place: Place, object: Object) -> Bool {
+  identical((place.width, place.height), real_extent(object))
+}
+
 // The objects are in order of size.
 pub fn arrange(objects: [Object]) -> List<Stop> {
   claim result.size == objects.size
+  claim every i, stop in result { is_place_for(stop.place, objects[i]) }
 
   var stops = List<Stop>()
   for object in objects {

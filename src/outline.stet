@@ -12,7 +12,7 @@ pub type Outline {
   pub readonly height: F64,
   pub readonly closed_paths: Text,
   pub readonly open_paths: Text,
-}
+} where width > 0.0 and height > 0.0 and max(width, height).is_near(standard_size, 1e-6)
 
 pub table OutlineError | message: Str {
   flat                 | "an outline has to be at least 1e-9 wide and high"

@@ -4,8 +4,10 @@ import markup
 import ./backdrop
 import ./camera { View, floor, margin, screen_height, screen_width }
 import ./captions
+import ./exhibit { Object }
 import ./film { Film }
 import ./labels
+import ./proportion
 import ./ruler
 import ./shots { Caption, Shot }
 
@@ -21,6 +23,13 @@ const palette = [
 ]
 
 pub fn draw(film: Film, shot: Shot) -> Text {
+  // Every object is drawn to the scale of one view, which is also the ruler's.
+  claim before draw_outline(object, scale, _, _, _, _) {
+    proportion.is_to_scale(object, scale, shot.view)
+  }
+
+  claim before ruler.draw(view) { identical(view, shot.view) }
+
   var objects = List<Html>()
   for scene in 0..=shot.scene {
     if is_on_screen(film, scene, shot.view) { objects.push(draw_object(film, scene, shot.view)) }
@@ -51,19 +60,23 @@ fn is_on_screen(film: Film, scene: Size, view: View) -> Bool {
 }
 
 fn draw_object(film: Film, scene: Size, view: View) -> Html {
-  outline = film.scenes[scene].object.outline
+  object = film.scenes[scene].object
   place = film.scenes[scene].stop.place
-  color = color_of(film, scene)
   (x, y) = (view.screen_x(place.left), floor - view.pixels(place.height))
-  scale = view.pixels(place.width) / outline.width
+  scale = view.pixels(place.width) / object.outline.width
+  proof proportion.fitting_is_to_scale(object, place, view)
 
   // The line thins as an object shrinks, or it would make a speck look larger than it is.
   stroke = min(view.pixels(place.longest_side()) / 50.0, 1.6) / scale
+  draw_outline(object, scale, x, y, stroke, color_of(film, scene))
+}
+
+fn draw_outline(object: Object, scale: F64, x: F64, y: F64, stroke: F64, color: Color) -> Html {
   """
     <g class="object" transform="translate({x.round_to(3)} {y.round_to(3)}) scale({scale})" stroke="{color}" stroke-width="{stroke.round_to(2)}" stroke-linejoin="round" stroke-linecap="round">
-    <title>{film.scenes[scene].object.name}</title>
-    <path d="{outline.closed_paths}" fill="{color}" fill-opacity="0.45"/>
-    <path d="{outline.open_paths}" fill="none"/>
+    <title>{object.name}</title>
+    <path d="{object.outline.closed_paths}" fill="{color}" fill-opacity="0.45"/>
+    <path d="{object.outline.open_paths}" fill="none"/>
     </g>
     """
 }

@@ -21,7 +21,7 @@ spec fn is_readable(scene: Scene, pace: Pace) -> Bool {
   }
 }
 
-spec fn length(scene: Scene) -> Int {
+pub spec fn length(scene: Scene) -> Int {
   scene.approach_frames + scene.readings.sum(reading => reading.frames)
 }
 

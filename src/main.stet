@@ -3,7 +3,7 @@ import cli
 import io
 import system
 import ./exhibit { Exhibit, ExhibitError }
-import ./film { Film, TooShort }
+import ./film { Film, TooShort, length }
 import ./folder
 import ./gaps { MaxRatio }
 import ./pace { Pace, PerSecond }
@@ -23,10 +23,23 @@ Options is cli.Cli {
   exhibit as "EXHIBIT", out as "-o --out FOLDER", gap as "--gap RATIO"
 }
 
+spec fn is_as_asked(film: Film, options: Options) -> Bool {
+  film.pace.frame_rate == options.fps
+    and film.pace.reading_speed == options.reading_speed
+    and if options.time is some(time) {
+      film.scenes.sum(length) == time.micros() * options.fps / 1_000_000
+    }
+}
+
 fn run(options: Options) {
   // A running time that's refused leaves the folder as it was.
   claim before folder.save(_, _) { options.time is none or Film.stretch_to returned _ }
   claim never uses files except [files.read, folder.save]
+
+  // The film that's saved or printed is the one that the curator asked for.
+  claim before folder.save(film, _) { is_as_asked(film, options) }
+  claim before report.running_order(film) { is_as_asked(film, options) }
+  claim before gaps.find(_, max_ratio) { max_ratio == options.gap }
 
   exhibit = Exhibit.parse(io.read(options.exhibit.path()))
   pace = Pace { frame_rate: options.fps, reading_speed: options.reading_speed }

@@ -41,6 +41,36 @@ test "a running time is met, or refused as too short" with scenarios {
   })
 }
 
+test "captions are timed for the frame rate and reading speed that were asked for" with scenarios {
+  (fps, speed) = (each(1, 7, 1000), each(1, 4, 14, 16, 1000))
+  with_tool(() => {
+    rows = run_command("sea.json --fps {fps} --reading-speed {speed}").stdout
+    for index, text in ["Krill6 cm", "Herring0.3 m", "Whale30 m longIt eats krill."] {
+      (first, last) = frame_range(rows.lines()[index + 1])
+      expect last - first + 1 == fps + (fps * text.size).ceil_div(speed)
+    }
+  })
+}
+
+// Reads the end of a row of the running order, such as "91-134".
+fn frame_range(row: Str) -> (Int, Int) {
+  range = row.words().last() else panic("a row isn't blank")
+  [first, last] = range.split('-').filter_map(number => number.to_int()) else panic("it's a range")
+  (first, last)
+}
+
+test "a running time that suits most readers is refused for slow ones" with scenarios {
+  with_tool(() => {
+    expect run_command("sea.json --time 15s").exit_code == 0
+
+    // It takes 3 seconds to find the captions, 16.3 to read their 49 characters, and 4.7 to move.
+    stderr = "krill: the running time is too short: this exhibit needs 24.1s\n"
+    expect run_command("sea.json --time 15s --reading-speed 3")
+      == CommandResult { exit_code: 1, stderr }
+    expect run_command("sea.json --reading-speed 0").exit_code == 2
+  })
+}
+
 test "the curator chooses what counts as a gap" with scenarios {
   with_tool(() => {
     expect run_command("sea.json --gap 100").stdout

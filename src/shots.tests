@@ -14,8 +14,9 @@ test "there's a shot for each frame of the running time" (sketches: Sketches) {
   expect shots_of(film).size == 900
 }
 
-test "the camera never cuts, and never zooms back in" (sketches: Sketches) {
-  film = Film.shortest(exhibit_of(sketches), Pace { frame_rate: 200, reading_speed: 1000 })
+test "the camera never cuts, and never zooms back in" (sketches: Sketches, is_stretched: Bool) {
+  var film = Film.shortest(exhibit_of(sketches), Pace { frame_rate: 200, reading_speed: 1000 })
+  if is_stretched { film.stretch_to(film.pace.time_for(film.frames()) + 5s) }
   views = shots_of(film).map(shot => shot.view)
   for i in 1..views.size {
     (before, after) = (views[i - 1], views[i])
@@ -44,4 +45,12 @@ test "a caption doesn't appear while its object is still far away" {
       .filter(each => each.caption.scene == 1 and each.caption.opacity > 0.0) {
     expect film.scenes[1].stop.place.left < shot.view.right()
   }
+}
+
+test "an object isn't wholly visible if it crosses either edge, or reaches into the caption" {
+  view = View { left: 100.0, width: 1280.0 }
+  expect is_wholly_visible(Place { left: 100.0, width: 1280.0, height: 360.0 }, view)
+  expect not is_wholly_visible(Place { left: 99.0, width: 10.0, height: 10.0 }, view)
+  expect not is_wholly_visible(Place { left: 1371.0, width: 10.0, height: 10.0 }, view)
+  expect not is_wholly_visible(Place { left: 500.0, width: 10.0, height: 361.0 }, view)
 }

@@ -36,6 +36,8 @@ pub type Film {
   }
   claim every scene in @scenes { is_readable(scene, @pace) }
   claim every scene in @scenes { layout.is_place_for(scene.stop.place, scene.object) }
+  claim every scene in @scenes { layout.drifts_outward(scene.stop) }
+  claim every i in 1..@scenes.size { layout.follows(@scenes[i].stop, @scenes[i - 1].stop) }
 
 pub data TooShort { shortest: Duration }
 

@@ -29,13 +29,30 @@ pub spec fn is_place_for(place: Place, object: Object) -> Bool {
   identical((place.width, place.height), real_extent(object))
 }
 
+// This and `follows` say "not less" because nothing proves that a position is never NaN.
+pub spec fn drifts_outward(stop: Stop) -> Bool {
+  not (stop.departure.width < 0.0 or stop.departure.width < stop.arrival.width)
+}
+
+// An object stands clear of the one before it and of that one's view, and is shown no closer up.
+pub spec fn follows(stop: Stop, previous: Stop) -> Bool {
+  not (stop.place.left < previous.place.left + previous.place.width)
+    and not (stop.place.left < previous.departure.left + previous.departure.width)
+    and not (stop.arrival.width < previous.departure.width)
+}
+
 // The objects are in order of size.
 pub fn arrange(objects: [Object]) -> List<Stop> {
   claim result.size == objects.size
   claim every i, stop in result { is_place_for(stop.place, objects[i]) }
+  claim every stop in result { drifts_outward(stop) }
+  claim every i in 1..result.size { follows(result[i], result[i - 1]) }
 
   var stops = List<Stop>()
   for object in objects {
+    invariant every earlier in stops { drifts_outward(earlier) }
+    invariant every i in 1..stops.size { follows(stops[i], stops[i - 1]) }
+
     (width, height) = real_extent(object)
     stop = if stops.last() is some(previous) {
       stop_after(previous, width, height)
@@ -52,6 +69,8 @@ pub fn arrange(objects: [Object]) -> List<Stop> {
 
 // Returns an object's width and height in meters.
 fn real_extent(object: Object) -> (F64, F64) {
+  claim result.0 >= 0.0
+
   (width, height) = (object.outline.width, object.outline.height)
   measured = match object.size.side {
     :width => width
@@ -63,6 +82,9 @@ fn real_extent(object: Object) -> (F64, F64) {
 }
 
 fn stop_after(previous: Stop, width: F64, height: F64) -> Stop {
+  proved require width >= 0.0 and drifts_outward(previous)
+  claim follows(result, previous) and drifts_outward(result)
+
   // An object waits beyond the last stop's view, so that it isn't seen before its turn.
   after_neighbor = previous.place.right() + spacing * max(width, height)
   out_of_view = previous.departure.right() + previous.departure.width / 100.0
@@ -73,6 +95,8 @@ fn stop_after(previous: Stop, width: F64, height: F64) -> Stop {
 // `least_width` keeps the camera from zooming back in, as it would for a flat pair after a tall
 // one.
 fn stop_showing(place: Place, neighbor: Place, least_width: F64) -> Stop {
+  claim least_width < 0.0 or drifts_outward(result)
+
   middle = (neighbor.left + place.right()) / 2.0
   fit = camera.width_to_fit(place.right() - neighbor.left, max(place.height, neighbor.height))
   Stop {

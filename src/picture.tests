@@ -1,48 +1,8 @@
-// These tests measure the SVG text as a viewer would, and compare it with what the curator wrote.
-import ./exhibit { Exhibit, Object }
-import ./pace { Pace }
+// These tests measure what a viewer would show, and compare it with what the curator wrote.
+import ./exhibit { Exhibit }
 import ./samples { Sketch, Sketches, exhibit_of, object }
-
-// The box around a drawn object, in pixels.
-data Seen { name: Text, left: F64, top: F64, right: F64, bottom: F64 }
-
-const brisk = Pace { frame_rate: 3, reading_speed: 200 }
-
-fn frames_of(exhibit: Exhibit) -> List<Text> {
-  film = Film.shortest(exhibit, brisk)
-  var frames = List<Text>()
-  shots.each_shot(film, shot => frames.push(draw(film, shot)))
-  frames
-}
-
-// Returns each piece of text that comes after `start` and before the next `end`.
-fn all_between(text: Str, start: Str, end: Str) -> List<Text> {
-  text.split_text(start).list()[1..].map(piece => copy piece.cut_text(end).0)
-}
-
-fn numbers(text: Str) -> List<F64> {
-  text.words().map(word => word.to_float() else panic("it's a number"))
-}
-
-// The generated outlines have only straight lines, so their corners give their boxes.
-fn objects_in(frame: Str) -> List<Seen> {
-  all_between(frame, `<g class="object"`, "</g>").map(group => {
-    origin = numbers(all_between(group, "translate(", ")")[0])
-    scale = numbers(all_between(group, "scale(", ")")[0])[0]
-    path = all_between(group, ` d="`, `"`).join(" ")
-    corners = numbers(path.replace("M", " ").replace("L", " "))
-    xs = corners.chunks(2).map(corner => origin[0] + scale * corner[0]).sorted_by(x => x)
-    ys = corners.chunks(2).map(corner => origin[1] + scale * corner[1]).sorted_by(y => y)
-    name = all_between(group, "<title>", "<")[0]
-    Seen { name, left: xs[0], top: ys[0], right: xs[xs.size - 1], bottom: ys[ys.size - 1] }
-  })
-}
-
-// The name above the caption, if that's fully shown.
-fn headline(frame: Str) -> Text? {
-  if not frame.contains(`<g class="caption" opacity="1"`) { return none }
-  all_between(frame, `<tspan class="name">`, "<")[0]
-}
+import ./screening { Frame, Seen, brisk, frames_of }
+import ./viewer { Mark }
 
 fn sketch_of(name: Str, sketches: [Sketch]) -> Sketch {
   sketches[name.trim_prefix("Thing ").to_int() else panic("the things are numbered")]
@@ -53,7 +13,7 @@ fn meters(sketch: Sketch) -> F64 {
 }
 
 fn pixels_per_meter(seen: Seen, sketch: Sketch) -> F64 {
-  (width, height) = (seen.right - seen.left, seen.bottom - seen.top)
+  (width, height) = (seen.box.width(), seen.box.height())
   measured = match sketch.direction {
     :long | :across => max(width, height)
     :wide => width
@@ -63,23 +23,18 @@ fn pixels_per_meter(seen: Seen, sketch: Sketch) -> F64 {
   measured / meters(sketch)
 }
 
-// The caption ends above 150, and the ruler begins below 600.
-fn is_in_clear_view(seen: Seen) -> Bool {
-  0.0 < seen.left and seen.right < 1280.0 and 150.0 < seen.top and seen.bottom < 600.0
-}
-
 test "objects in a frame share one scale, keep their shapes and don't overlap" (
   sketches: Sketches,
 ) {
   for frame in frames_of(exhibit_of(sketches)) {
-    objects = objects_in(frame)
+    objects = frame.objects
     scales = objects.map(seen => pixels_per_meter(seen, sketch_of(seen.name, sketches)))
     for i, seen in objects {
       expect (scales[i] / scales[0]).is_near(1.0, 1e-6)
       sketch = sketch_of(seen.name, sketches)
-      shape = (seen.right - seen.left) / (seen.bottom - seen.top)
+      shape = seen.box.width() / seen.box.height()
       expect (shape * F64(sketch.height) / F64(sketch.width)).is_near(1.0, 1e-6)
-      if i > 0 { expect objects[i - 1].right < seen.left }
+      if i > 0 { expect objects[i - 1].box.right < seen.box.left }
     }
   }
 }
@@ -103,18 +58,17 @@ fn read_length(label: Str) -> F64 {
   for digit, raised in "⁰¹²³⁴⁵⁶⁷⁸⁹".char_list() { plain = plain.replace("{raised}", "{digit}") }
   (amount, symbol) = plain.cut(' ')
   unit = unit_meters.first_where(pair => symbol == pair.0) else panic("it's a unit")
-  numbers(amount)[0] * unit.1
+  (amount.to_float() else panic("it's a number")) * unit.1
 }
 
 test "the ruler's numbers are true to the objects above it" (sketches: Sketches) {
   for frame in frames_of(exhibit_of(sketches)) {
-    seen = objects_in(frame).last() else continue  // It's an empty stretch.
+    seen = frame.objects.last() else continue  // It's an empty stretch.
     scale = pixels_per_meter(seen, sketch_of(seen.name, sketches))
-    ticks = all_between(frame, `<text class="tick" x="`, "</text>")
+    ticks = frame.part("/ruler/tick")
     expect ticks.size >= 3
     for tick in ticks {
-      (x, label) = (numbers(tick.cut('"').0)[0], all_between(tick, ">", "<")[0])
-      expect x.is_near(80.0 + scale * read_length(label), 0.01)
+      expect tick.points[0].x.is_near(80.0 + scale * read_length(tick.text), 0.01)
     }
   }
 }
@@ -125,11 +79,11 @@ test "objects come on screen and are named in order of size, each once" (sketche
     .filled_by(sketches.size, index => "Thing {index}")
     .sorted_by(name => meters(sketch_of(name, sketches)))
 
-  var headlines = frames.map(frame => headline(frame))
+  var headlines = frames.map(frame => frame.headline)
   headlines.dedup()
   expect headlines.filter_map(name => name) == expected
 
-  appearances = Set.of(frames.flat_map(frame => objects_in(frame).map(seen => seen.name)))
+  appearances = Set.of(frames.flat_map(frame => frame.objects.map(seen => seen.name)))
   expect appearances.keys() == expected
 }
 
@@ -137,14 +91,16 @@ test "an object is wholly visible for its caption's reading time" (sketches: Ske
   exhibit = exhibit_of(sketches)
   frames = frames_of(exhibit)
   for thing in exhibit.objects {
-    captioned = frames.filter(frame => headline(frame) == thing.name)
-    for frame in captioned {
-      expect objects_in(frame).any(seen => seen.name == thing.name and is_in_clear_view(seen))
-    }
+    captioned = frames.filter(frame => frame.headline == thing.name)
+    for frame in captioned { expect frame.shows_clearly(thing.name) }
 
     characters = "{thing.name}{thing.size.label}{thing.caption}".char_count()
     expect F64(captioned.size) / 3.0 >= 1.0 + F64(characters) / 200.0
   }
+}
+
+fn caption_lines(frame: Frame) -> List<Mark> {
+  frame.part("/caption").filter(mark => mark.kind == :text and mark.style.font_size == 24.0)
 }
 
 test "every word of a caption is drawn, for long enough to read its page" (sketches: Sketches) {
@@ -152,8 +108,8 @@ test "every word of a caption is drawn, for long enough to read its page" (sketc
   frames = frames_of(exhibit)
   for thing in exhibit.objects {
     drawn = frames
-      .filter(frame => headline(frame) == thing.name)
-      .map(frame => all_between(frame, `font-size="24">`, "<").join(" "))
+      .filter(frame => frame.headline == thing.name)
+      .map(frame => caption_lines(frame).map(line => line.text).join(" "))
     pages = Set.of(drawn).keys()
     expect pages.join(" ") == thing.caption
     for page in pages {
@@ -167,11 +123,12 @@ test "an object's smaller neighbor is beside it, or ringed if it's a speck" (ske
   frames = frames_of(exhibit)
   for i in 1..exhibit.objects.size {
     smaller = exhibit.objects[i - 1].name
-    for frame in frames.filter(each => headline(each) == exhibit.objects[i].name) {
-      label = all_between(frame, `<g class="neighbor">`, "</g>")[0]
-      expect label.contains(">{smaller}, ")
-      expect objects_in(frame).any(seen => seen.name == smaller and is_in_clear_view(seen))
-        or (label.contains("too small to see") and label.contains("<circle"))
+    for frame in frames.filter(each => each.headline == exhibit.objects[i].name) {
+      label = frame.part("/caption/neighbor")
+      expect label.any(mark => mark.text.starts_with("{smaller}, "))
+      is_called_a_speck = label.any(mark => mark.text.contains("too small to see"))
+      expect frame.shows_clearly(smaller)
+        or (is_called_a_speck and label.any(mark => mark.kind == :circle))
     }
   }
 }
@@ -179,12 +136,15 @@ test "an object's smaller neighbor is beside it, or ringed if it's a speck" (ske
 test "only a speck is called too small to see" {
   (size, is_speck) = each(("10 m", false), ("10 km", true))
   frames = frames_of(Exhibit.new("", [object("1 m"), object(size)]))
-  expect frames[frames.size - 1].contains("Thing, 1 m (too small to see)") == is_speck
+  expect frames[frames.size - 1].marks.any(mark => mark.text == "Thing, 1 m (too small to see)")
+    == is_speck
 }
 
 test "the curator's words can't become markup" {
   odd = Object { ..object("1 m", caption: "a < b & \u{1}"), name: "</title><script>" }
-  frame = frames_of(Exhibit.new("<script>Sea", [odd]))[0]
+  film = Film.shortest(Exhibit.new("<script>Sea", [odd]), brisk)
+  var frame = ""
+  shots.each_shot(film, shot => { frame = draw(film, shot) })
   expect not frame.contains("<script") and frame.contains("&gt;Sea")
   expect frame.contains("a &lt; b &amp; \u{fffd}")
 }

@@ -1,0 +1,47 @@
+// Plays a film to the viewer, and picks out what a visitor sees in each frame.
+import ./exhibit { Exhibit }
+import ./film { Film }
+import ./pace { Pace }
+import ./picture
+import ./shots
+import ./viewer { Bounds, Mark }
+
+// An object, and the box around all that can be seen of it.
+pub data Seen { name: Text, box: Bounds, marks: List<Mark> }
+
+// `headline` is the name above the caption, if that's fully shown.
+pub data Frame { marks: List<Mark>, objects: List<Seen>, headline: Text? }
+
+pub const brisk = Pace { frame_rate: 3, reading_speed: 200 }
+
+pub fn frames_of(exhibit: Exhibit) -> List<Frame> {
+  film = Film.shortest(exhibit, brisk)
+  var frames = List<Frame>()
+  shots.each_shot(film, shot => frames.push(Frame.read(picture.draw(film, shot))))
+  frames
+}
+
+pub fn Frame.read(svg: Str) -> Frame {
+  marks = viewer.visible_marks(svg)
+  objects = marks
+    .filter(mark => mark.style.part == "/object")
+    .chunks_by(mark => mark.style.title)
+    .map(parts => Seen {
+      name: parts[0].style.title,
+      box: Bounds.around(parts.flat_map(mark => mark.points)),
+      marks: parts,
+    })
+
+  name = marks.first_where(mark => mark.style.part == "/caption/name" and mark.style.opacity == 1.0)
+  Frame { headline: name?.text, marks, objects }
+}
+
+pub fn Frame.part(self, part: Str) -> List<Mark> { @marks.filter(mark => mark.style.part == part) }
+
+pub fn Frame.object(self, name: Str) -> Seen? { @objects.first_where(seen => seen.name == name) }
+
+// The caption ends above 150, and the ruler begins below 600.
+pub fn Frame.shows_clearly(self, name: Str) -> Bool {
+  Seen { box, .. } = @object(name) else return false
+  0.0 < box.left and box.right < 1280.0 and 150.0 < box.top and box.bottom < 600.0
+}

@@ -1,16 +1,9 @@
 // These tests measure what a viewer would show, and compare it with what the curator wrote.
 import ./exhibit { Exhibit }
-import ./samples { Sketch, Sketches, exhibit_of, object }
-import ./screening { Frame, Seen, brisk, frames_of }
+import ./real_size { Direction }
+import ./samples { Shape, Sketch, Sketches, exhibit_of, object, plain_sketch, sketch_of }
+import ./screening { Frame, Seen, Spare, brisk, frames_of }
 import ./viewer { Mark }
-
-fn sketch_of(name: Str, sketches: [Sketch]) -> Sketch {
-  sketches[name.trim_prefix("Thing ").to_int() else panic("the things are numbered")]
-}
-
-fn meters(sketch: Sketch) -> F64 {
-  F64.from_decimal(sketch.digit, sketch.exponent + (sketch.outlier else 0))
-}
 
 fn pixels_per_meter(seen: Seen, sketch: Sketch) -> F64 {
   (width, height) = (seen.box.width(), seen.box.height())
@@ -20,13 +13,11 @@ fn pixels_per_meter(seen: Seen, sketch: Sketch) -> F64 {
     :tall | :high | :deep => height
   }
 
-  measured / meters(sketch)
+  measured / sketch.meters()
 }
 
-test "objects in a frame share one scale, keep their shapes and don't overlap" (
-  sketches: Sketches,
-) {
-  for frame in frames_of(exhibit_of(sketches)) {
+fn expect_true_proportion(sketches: Sketches, spare: Spare?) {
+  for frame in frames_of(exhibit_of(sketches), spare) {
     objects = frame.objects
     scales = objects.map(seen => pixels_per_meter(seen, sketch_of(seen.name, sketches)))
     for i, seen in objects {
@@ -37,6 +28,54 @@ test "objects in a frame share one scale, keep their shapes and don't overlap" (
       if i > 0 { expect objects[i - 1].box.right < seen.box.left }
     }
   }
+}
+
+test "objects in a frame share one scale, keep their shapes and don't overlap" (
+  sketches: Sketches,
+  spare: Spare?,
+) {
+  expect_true_proportion(sketches, spare)
+}
+
+test "every shape is in proportion in a stretched film, whichever side was measured" {
+  direction = each(Direction.long, :wide, :tall)
+  sketches =
+    Shape.all.map(shape => Sketch { ..plain_sketch, digit: 2 + Int(shape), shape, direction })
+  expect_true_proportion(sketches + [plain_sketch], 4)
+}
+
+test "an outline is drawn the right way round, and only its closed parts are filled" {
+  sketch = Sketch { ..plain_sketch, shape: each(Shape.all), width: each(1, 7) }
+  Seen { box, marks, .. } = frames_of(exhibit_of([sketch]))[0].objects[0]
+  for landmark in sketch.shape.landmarks() {
+    (x, y) = (box.left + landmark.x * box.width(), box.top + landmark.y * box.height())
+    expect marks
+      .filter(mark => mark.is_filled() == landmark.is_closed and mark.line_width() > 1.0)
+      .any(mark => mark.points.any(point => point.x.is_near(x, 0.01) and point.y.is_near(y, 0.01)))
+  }
+}
+
+test "all that's in the camera's view is drawn, standing in its place" (sketches: Sketches) {
+  film = Film.shortest(exhibit_of(sketches), brisk)
+  shots.each_shot(film, shot => {
+    frame = Frame.read(draw(film, shot))
+    scale = 1280.0 / shot.view.width
+    for scene in film.scenes {
+      place = scene.stop.place
+      left = (place.left - shot.view.left) * scale
+      longest = max(place.width, place.height) * scale
+      if left > 1279.0 or left + place.width * scale < 1.0 or longest < 0.1 { continue }
+
+      seen = frame.object(scene.object.name) else panic("it's in view, and has to be drawn")
+      expect seen.box.left.is_near(left, 0.01)
+        and seen.box.bottom.is_near(565.0, 0.01 + longest / 1e6)
+
+      // A thick line would make a speck look larger than it is.
+      expect seen.marks.all(
+        mark => mark.line_width() < longest / 40.0 and mark.style.opacity == 1.0
+      )
+    }
+  })
 }
 
 const unit_meters: List<(Text, F64)> = [
@@ -61,8 +100,8 @@ fn read_length(label: Str) -> F64 {
   (amount.to_float() else panic("it's a number")) * unit.1
 }
 
-test "the ruler's numbers are true to the objects above it" (sketches: Sketches) {
-  for frame in frames_of(exhibit_of(sketches)) {
+test "the ruler's numbers are true to the objects above it" (sketches: Sketches, spare: Spare?) {
+  for frame in frames_of(exhibit_of(sketches), spare) {
     seen = frame.objects.last() else continue  // It's an empty stretch.
     scale = pixels_per_meter(seen, sketch_of(seen.name, sketches))
     ticks = frame.part("/ruler/tick")
@@ -73,11 +112,14 @@ test "the ruler's numbers are true to the objects above it" (sketches: Sketches)
   }
 }
 
-test "objects come on screen and are named in order of size, each once" (sketches: Sketches) {
-  frames = frames_of(exhibit_of(sketches))
+test "objects come on screen and are named in order of size, each once" (
+  sketches: Sketches,
+  spare: Spare?,
+) {
+  frames = frames_of(exhibit_of(sketches), spare)
   expected = List
     .filled_by(sketches.size, index => "Thing {index}")
-    .sorted_by(name => meters(sketch_of(name, sketches)))
+    .sorted_by(name => sketch_of(name, sketches).meters())
 
   var headlines = frames.map(frame => frame.headline)
   headlines.dedup()
@@ -87,9 +129,12 @@ test "objects come on screen and are named in order of size, each once" (sketche
   expect appearances.keys() == expected
 }
 
-test "an object is wholly visible for its caption's reading time" (sketches: Sketches) {
+test "an object is wholly visible for its caption's reading time" (
+  sketches: Sketches,
+  spare: Spare?,
+) {
   exhibit = exhibit_of(sketches)
-  frames = frames_of(exhibit)
+  frames = frames_of(exhibit, spare)
   for thing in exhibit.objects {
     captioned = frames.filter(frame => frame.headline == thing.name)
     for frame in captioned { expect frame.shows_clearly(thing.name) }
@@ -103,9 +148,12 @@ fn caption_lines(frame: Frame) -> List<Mark> {
   frame.part("/caption").filter(mark => mark.kind == :text and mark.style.font_size == 24.0)
 }
 
-test "every word of a caption is drawn, for long enough to read its page" (sketches: Sketches) {
+test "every word of a caption is drawn, for long enough to read its page" (
+  sketches: Sketches,
+  spare: Spare?,
+) {
   exhibit = exhibit_of(sketches)
-  frames = frames_of(exhibit)
+  frames = frames_of(exhibit, spare)
   for thing in exhibit.objects {
     drawn = frames
       .filter(frame => frame.headline == thing.name)
@@ -118,9 +166,12 @@ test "every word of a caption is drawn, for long enough to read its page" (sketc
   }
 }
 
-test "an object's smaller neighbor is beside it, or ringed if it's a speck" (sketches: Sketches) {
+test "an object's smaller neighbor is beside it, or ringed if it's a speck" (
+  sketches: Sketches,
+  spare: Spare?,
+) {
   exhibit = exhibit_of(sketches)
-  frames = frames_of(exhibit)
+  frames = frames_of(exhibit, spare)
   for i in 1..exhibit.objects.size {
     smaller = exhibit.objects[i - 1].name
     for frame in frames.filter(each => each.headline == exhibit.objects[i].name) {

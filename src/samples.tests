@@ -5,9 +5,41 @@ import ./real_size { Direction, RealSize }
 
 // Its outline is a rectangle.
 pub fn object(size: Str, width: Int = 2, height: Int = 1, caption: Str = "") -> Object {
-  outline = Outline.parse("M3 4 h{width} v{height} h-{width} z")
+  outline = Outline.parse(Shape.rectangle.path(F64(width), F64(height)))
   Object { name: "Thing", caption, size: RealSize.parse(size), outline, color: none }
 }
+
+// The dome and the wave have control points outside their boxes, and the wave isn't closed. The
+// shrimp is a closed body with an open feeler, and neither reaches across its box.
+pub type Shape = rectangle | ellipse | dome | wave | shrimp
+
+// Draws the shape in a box that's `w` wide and `h` high.
+fn Shape.path(self, w: F64, h: F64) -> Text {
+  match self {
+    :rectangle => "M3 4 h{w} v{h} h-{w} z"
+    :ellipse => "M-70 9 a{w / 2.0} {h / 2.0} 0 0 0 {w} 0 a{h / 2.0} {w / 2.0} 90 0 0 -{w} 0 z"
+    :dome => "M500 -20 q{w / 2.0} -{2.0 * h} {w} 0 z"
+    :wave => "M0 0 c0 {2.25 * h} {w} 0 {w} 0"
+    :shrimp => "M3 4 h{w / 2.0} v-{h / 2.0} z m{w / 2.0} -{h / 2.0} l{w / 2.0} -{h / 2.0}"
+  }
+}
+
+// A point on an outline, in shares of its box from the top left.
+pub data Landmark { x: F64, y: F64, is_closed: Bool }
+
+pub fn Shape.landmarks(self) -> List<Landmark> {
+  match self {
+    :rectangle => [closed(0.0, 0.0), closed(1.0, 0.0), closed(1.0, 1.0), closed(0.0, 1.0)]
+    :ellipse => [closed(0.0, 0.5), closed(0.5, 1.0), closed(1.0, 0.5), closed(0.5, 0.0)]
+    :dome => [closed(0.0, 1.0), closed(0.25, 0.25), closed(0.5, 0.0), closed(1.0, 1.0)]
+    :wave => [open(0.0, 0.0), open(7.0 / 27.0, 1.0), open(0.5, 27.0 / 32.0), open(1.0, 0.0)]
+    :shrimp => [closed(0.0, 1.0), closed(0.5, 1.0), closed(0.5, 0.5), open(1.0, 0.0)]
+  }
+}
+
+fn closed(x: F64, y: F64) -> Landmark { Landmark { x, y, is_closed: true } }
+
+fn open(x: F64, y: F64) -> Landmark { Landmark { x, y, is_closed: false } }
 
 // What a generated object is made from. Most sizes are close together, so that there are ties and
 // near ties, and those with an `outlier` can be many powers of ten away.
@@ -16,6 +48,7 @@ pub data Sketch {
   exponent: Exponent,
   outlier: Outlier?,
   direction: Direction,
+  shape: Shape,
   width: Edge,
   height: Edge,
   words: Words,
@@ -28,13 +61,31 @@ pub type Edge = Int where 1 <= it <= 1000
 pub type Words = Int where 0 <= it <= 80
 pub type Sketches = List<Sketch> where 1 <= it.size <= 8
 
+pub const plain_sketch = Sketch {
+  digit: 1,
+  exponent: 0,
+  outlier: none,
+  direction: :long,
+  shape: :rectangle,
+  width: 5,
+  height: 3,
+  words: 0,
+}
+
 pub fn exhibit_of(sketches: Sketches) -> Exhibit {
   objects = List.filled_by(sketches.size, index => {
     sketch = sketches[index]
     size = "{sketch.digit}e{sketch.exponent + (sketch.outlier else 0)} m {sketch.direction.name}"
     caption = List.filled_by(sketch.words, word => "w{word}").join(" ")
-    Object { ..object(size, sketch.width, sketch.height, caption), name: "Thing {index}" }
+    outline = Outline.parse(sketch.shape.path(F64(sketch.width), F64(sketch.height)))
+    Object { name: "Thing {index}", caption, size: RealSize.parse(size), outline, color: none }
   })
 
   Exhibit.new("Things", objects)
 }
+
+pub fn sketch_of(name: Str, sketches: [Sketch]) -> Sketch {
+  sketches[name.trim_prefix("Thing ").to_int() else panic("the things are numbered")]
+}
+
+pub fn Sketch.meters(self) -> F64 { F64.from_decimal(@digit, @exponent + (@outlier else 0)) }

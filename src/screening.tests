@@ -14,8 +14,15 @@ pub data Frame { marks: List<Mark>, objects: List<Seen>, headline: Text? }
 
 pub const brisk = Pace { frame_rate: 3, reading_speed: 200 }
 
-pub fn frames_of(exhibit: Exhibit) -> List<Frame> {
-  film = Film.shortest(exhibit, brisk)
+// How many seconds longer than the shortest film a running time is.
+pub type Spare = Int where 1 <= it <= 10
+
+pub fn frames_of(exhibit: Exhibit, spare: Spare? = none) -> List<Frame> {
+  var film = Film.shortest(exhibit, brisk)
+  if spare is some(seconds) {
+    film.stretch_to(brisk.time_for(film.frames()) + 1s * seconds)
+  }
+
   var frames = List<Frame>()
   shots.each_shot(film, shot => frames.push(Frame.read(picture.draw(film, shot))))
   frames

@@ -44,6 +44,7 @@ pub data Style {
   stroke: Text = "none",
   stroke_width: F64 = 1.0,
   font_size: F64 = 16.0,
+  text_anchor: Text = "start",
 }
 
 pub fn Mark.bounds(self) -> Bounds { Bounds.around(@points) }
@@ -126,6 +127,7 @@ fn Style.within(self, tag: Tag) -> Style {
       "fill-opacity" => style.fill_opacity = number(value)
       "stroke" => style.stroke = value
       "stroke-width" => style.stroke_width = number(value)
+      "text-anchor" => style.text_anchor = value
       "font-size" => style.font_size = match value.strip_suffix("%") {
         some(percent) => @font_size * number(percent) / 100.0
         none => number(value)
@@ -148,7 +150,7 @@ fn Style.within(self, tag: Tag) -> Style {
 }
 
 const cosmetic_attributes = """
-  xmlns viewbox id x2 y2 offset stop-color dx font-family text-anchor text-rendering
+  xmlns viewbox id x2 y2 offset stop-color dx font-family text-rendering
   stroke-dasharray stroke-linecap stroke-linejoin
   """
 

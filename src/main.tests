@@ -1,5 +1,7 @@
 // These tests run the real main on a simulated machine.
+import html
 import server/scenarios { CommandResult, check_concurrent, read_file, run_command, write_file }
+import ./screening { Frame }
 
 const sea = """
   \{"title": "Sea", "objects": [
@@ -123,6 +125,35 @@ test "it saves a frame for each moment of the running time" with scenarios {
     expect read_file("film/frame-000020.svg")?.contains("It eats krill.") == true
     expect read_file("film/frame-000021.svg") is none
     expect read_file("film/play-frames.html")?.contains(`max="20"`) == true
+  })
+}
+
+test "the saved frames show each object and its caption when the plan says" with scenarios {
+  with_tool(() => {
+    plan = run_command("sea.json --fps 2 --reading-speed 5 --time 25s --out film").stdout
+    for index, name in ["Krill", "Herring", "Whale"] {
+      (first, last) = frame_range(plan.lines()[index + 1])
+      for number in first..=last {
+        frame =
+          Frame.read(read_file("film/frame-{number.zero_pad(6)}.svg") else panic("it's saved"))
+        expect frame.headline == name and frame.shows_clearly(name)
+        expect frame.marks.any(mark => mark.text == "It eats krill.") == (name == "Whale")
+        expect frame.marks.any(mark => mark.text == "Sea")
+      }
+    }
+  })
+}
+
+test "the player is given the film's frame rate and length" with scenarios {
+  with_tool(() => {
+    expect run_command("sea.json --fps 2 --reading-speed 9 --time 17s --out film").exit_code == 0
+    var inputs = Map<Text, html.Tag>()
+    for token in html.tokens(read_file("film/play-frames.html") else panic("it's saved")) {
+      if token is :start(tag) and tag.get("id") is some(id) { inputs[id] = tag }
+    }
+
+    expect inputs.get("frame-rate")?.get("value") == "2"
+    expect inputs.get("position")?.get("max") == "34"
   })
 }
 

@@ -1,0 +1,164 @@
+// browser.sh runs this in Chromium, beside the ocean example's plan and its film, which has 480
+// frames at 2 a second. The verdict is left as the page's text.
+const [width, height] = [1920, 1080];
+const unitMeters = { "µm": 1e-6, um: 1e-6, mm: 1e-3, cm: 1e-2, m: 1, km: 1e3, nm: 1e-9 };
+
+function expect(condition, problem) {
+  if (!condition) throw new Error(problem);
+}
+
+function read(path) {
+  const request = new XMLHttpRequest();
+  request.open("GET", path, false);
+  request.send();
+  return request.responseText;
+}
+
+function loaded(element) {
+  return new Promise((resolve, reject) => {
+    element.onload = resolve;
+    element.onerror = () => reject(new Error(`couldn't load ${element.src.slice(0, 200)}`));
+  });
+}
+
+function meters(size) {
+  const [amount, unit] = size.replaceAll(",", "").split(" ");
+  return amount * unitMeters[unit];
+}
+
+async function pixelsOf(svg) {
+  const image = new Image(), source = new XMLSerializer().serializeToString(svg);
+  image.src = "data:image/svg+xml," + encodeURIComponent(source);
+  await loaded(image);
+  const pen = new OffscreenCanvas(width, height).getContext("2d", { willReadFrequently: true });
+  pen.drawImage(image, 0, 0);
+  return pen.getImageData(0, 0, width, height).data;
+}
+
+// What can be seen of an element is the pixels that plainly change when it's taken away.
+async function inkOf(element, pixels) {
+  element.style.display = "none";
+  const without = await pixelsOf(element.ownerSVGElement);
+  element.style.display = "";
+
+  const ink = { spots: new Set(), left: width, top: height, right: 0, bottom: 0 };
+  const change = at => Math.abs(pixels[at] - without[at]);
+  for (let spot = 0; spot < width * height; spot++) {
+    if (change(4 * spot) + change(4 * spot + 1) + change(4 * spot + 2) < 90) continue;
+    const [x, y] = [spot % width, Math.floor(spot / width)];
+    ink.spots.add(spot);
+    [ink.left, ink.right] = [Math.min(ink.left, x), Math.max(ink.right, x + 1)];
+    [ink.top, ink.bottom] = [Math.min(ink.top, y), Math.max(ink.bottom, y + 1)];
+  }
+  return ink;
+}
+
+function rulerPixelsPerMeter(svg) {
+  const ticks = [...svg.querySelectorAll(".tick")];
+  const x = tick => tick.getAttribute("x") * tick.getScreenCTM().a;
+  return (x(ticks.at(-1)) - x(ticks[0])) / meters(ticks.at(-1).textContent);
+}
+
+// Chromium reads the curator's own path, so this doesn't rest on the program's reading of it.
+async function checkObject(object, svg, pixels) {
+  const path = document.createElementNS(svg.namespaceURI, "path");
+  path.setAttribute("d", object.outline);
+  const box = svg.appendChild(path).getBBox();
+  path.remove();
+
+  const sides = { wide: box.width, tall: box.height, high: box.height, deep: box.height };
+  const measured = sides[object.size.split(" ")[2]] ?? Math.max(box.width, box.height);
+  const scale = meters(object.size) * rulerPixelsPerMeter(svg) / measured;
+
+  const title = [...svg.querySelectorAll("title")].find(each => each.textContent === object.name);
+  expect(title, `${object.name} isn't drawn`);
+  const ink = await inkOf(title.parentNode, pixels);
+
+  // The line around an object adds up to 2.4 pixels, and each edge is rounded to a whole one.
+  const extraWidth = ink.right - ink.left - box.width * scale;
+  const extraHeight = ink.bottom - ink.top - box.height * scale;
+  for (const extra of [extraWidth, extraHeight]) {
+    expect(-2 < extra && extra < 4.4, `${object.name} is off by ${extra} pixels`);
+  }
+
+  // The line around a small object is too faint to follow.
+  if (Math.max(box.width, box.height) * scale < 120) return;
+  for (let step = 0; step < 200; step++) {
+    const point = path.getPointAtLength(path.getTotalLength() * step / 200);
+    const x = Math.floor((ink.left + ink.right) / 2 + (point.x - box.x - box.width / 2) * scale);
+    const y = Math.floor((ink.top + ink.bottom) / 2 + (point.y - box.y - box.height / 2) * scale);
+    const isInked = [0, -1, 1, -width, width].some(near => ink.spots.has(y * width + x + near));
+    expect(isInked, `${object.name} has no line at ${x}, ${y}`);
+  }
+}
+
+// Looks at the last frame of each object's caption.
+async function checkFrames() {
+  const { objects } = JSON.parse(read("ocean.json"));
+  const rows = read("plan.txt").split("\n").slice(1, 1 + objects.length);
+  let neighbor;
+  for (const row of rows) {
+    const object = objects.find(each => row.startsWith(each.name + "  "));
+    const source = read(`film/frame-${row.split("-").at(-1).padStart(6, "0")}.svg`);
+    const svg = new DOMParser().parseFromString(source, "image/svg+xml").documentElement;
+    expect(!svg.querySelector("parsererror"), `the frame of ${object.name} isn't well formed`);
+    document.body.replaceChildren(svg);
+
+    const pixels = await pixelsOf(svg);
+    await checkObject(object, svg, pixels);
+    if (neighbor) await checkObject(neighbor, svg, pixels);
+    neighbor = object;
+
+    for (const part of [".name", ".caption > text + text", ".tick", ".ruler path"]) {
+      const ink = await inkOf(svg.querySelector(part), pixels);
+      expect(ink.spots.size > 100, `"${part}" can't be seen in the frame of ${object.name}`);
+    }
+  }
+}
+
+// The page gets a clock that only moves when this moves it.
+async function checkPlayer() {
+  const frame = document.createElement("iframe");
+  frame.srcdoc = `<base href="film/"><script>
+    var time = 5000, nextUpdate;
+    performance.now = () => time;
+    requestAnimationFrame = update => { nextUpdate = update; };
+  </script>${read("film/play-frames.html")}`;
+  document.body.replaceChildren(frame);
+  await loaded(frame);
+
+  const page = frame.contentWindow;
+  const [picture, button, slider] =
+    ["img", "button", "[type=range]"].map(selector => page.document.querySelector(selector));
+
+  async function expectAfter(seconds, number) {
+    const update = page.nextUpdate;
+    page.nextUpdate = null;
+    page.time += 1000 * seconds;
+    update();
+    if (!picture.complete) await loaded(picture);
+    const shown = picture.getAttribute("src");
+    expect(Number(shown.match(/\d+/)) === number, `the player shows ${shown}, not frame ${number}`);
+    expect(picture.naturalWidth === width, `the player can't load ${shown}`);
+  }
+
+  await expectAfter(0.4, 1);
+  await expectAfter(0.1, 2);
+  await expectAfter(239.4, 480);
+  await expectAfter(0.1, 1);
+  await expectAfter(10, 21);
+
+  button.click();
+  await expectAfter(30, 21);
+  button.click();
+  await expectAfter(1, 23);
+
+  slider.value = 300;
+  slider.dispatchEvent(new Event("input"));
+  await expectAfter(2, 304);
+}
+
+checkFrames().then(checkPlayer).then(
+  () => { document.body.textContent = "All checks passed"; },
+  error => { document.body.textContent = `Failed: ${error.message}`; },
+);

@@ -25,6 +25,27 @@ test "the camera never cuts, and never zooms back in" (sketches: Sketches, is_st
   }
 }
 
+// The fastest move is so fast that a limit on speed alone would let a small cut through.
+test "the camera's speed never jumps" (sketches: Sketches) {
+  film = Film.shortest(exhibit_of(sketches), Pace { frame_rate: 200, reading_speed: 1000 })
+  views = shots_of(film).map(shot => shot.view)
+  for i in 2..views.size {
+    (first, second, third) = (views[i - 2], views[i - 1], views[i])
+    expect (third.width / second.width).is_near(second.width / first.width, 0.001)
+    expect third.screen_x(second.left).is_near(second.screen_x(first.left), 1.0)
+  }
+}
+
+test "a caption fades right out before the next fades in" {
+  exhibit = Exhibit.new("", [object("1 m"), object(each("1 m", "5 m", "5 km"))])
+  film = Film.shortest(exhibit, Pace { frame_rate: 200, reading_speed: 1000 })
+  shown = shots_of(film).map(shot => shot.caption)
+  for i in 1..shown.size {
+    expect shown[i].opacity.is_near(shown[i - 1].opacity, 0.05)
+    if shown[i].scene != shown[i - 1].scene { expect shown[i].opacity == 0.0 }
+  }
+}
+
 test "every page is shown in turn" (sketches: Sketches) {
   film = Film.shortest(exhibit_of(sketches), Pace { frame_rate: 1, reading_speed: 1000 })
   var shown = shots_of(film).map(shot => (Int(shot.caption.scene), Int(shot.caption.page)))

@@ -3,7 +3,7 @@ import ./exhibit { Exhibit }
 import ./real_size { Direction }
 import ./samples { Shape, Sketch, Sketches, exhibit_of, object, plain_sketch, sketch_of }
 import ./screening { Frame, Seen, Spare, brisk, frames_of }
-import ./viewer { Mark }
+import ./viewer { Bounds, Mark }
 
 fn pixels_per_meter(seen: Seen, sketch: Sketch) -> F64 {
   (width, height) = (seen.box.width(), seen.box.height())
@@ -189,6 +189,57 @@ test "only a speck is called too small to see" {
   frames = frames_of(Exhibit.new("", [object("1 m"), object(size)]))
   expect frames[frames.size - 1].marks.any(mark => mark.text == "Thing, 1 m (too small to see)")
     == is_speck
+}
+
+test "however long they are, lines of text stay on screen, clear of objects and of each other" {
+  words = List.filled(each(1, 6, 40), "Plankton").join(" ")
+  caption = List.filled(60, "krill").join(" ")
+  exhibit = Exhibit.new(words, [
+    Object { ..object("1 m", caption: caption), name: "Small {words}" },
+    Object { ..object(each("2 m", "9 km"), each(1, 9), 3, caption), name: "Large {words}" },
+  ])
+
+  for frame in frames_of(exhibit).filter(each => each.headline is not none) {
+    var taken = frame.objects.map(seen => seen.box)
+    for spans in frame.marks.filter(mark => mark.kind == :text).chunks_by(mark => mark.points[0]) {
+      line = line_bounds(spans)
+      expect 0.0 < line.left and line.right < 1280.0 and 0.0 < line.top and line.bottom < 720.0
+      expect not taken.any(other => other.overlaps(line))
+      taken.push(line)
+    }
+  }
+}
+
+// This goes by the program's own estimate of a text's width.
+fn line_bounds(spans: [Mark]) -> Bounds {
+  (anchor, style) = (spans[0].points[0], spans[0].style)
+  width = spans.sum(span => captions.text_width(span.text, span.style.font_size))
+  left = match style.text_anchor {
+    "middle" => anchor.x - width / 2.0
+    "end" => anchor.x - width
+    else => anchor.x
+  }
+
+  top = anchor.y - 0.8 * style.font_size
+  Bounds { left, top, right: left + width, bottom: top + style.font_size }
+}
+
+test "the headline gives the name and then the size" {
+  marks = frames_of(Exhibit.new("", [object("6 cm long")]))[0].marks
+  name = marks.find_where(mark => mark.style.part == "/caption/name") else panic("it's shown")
+  expect (marks[name].text, marks[name + 1].text) == ("Thing", "6 cm long")
+}
+
+test "an object has the curator's color, or else one that its neighbor doesn't" {
+  orange = Object { ..object("3 m"), color: colors.rgb(255, 128, 0) }
+  frames = frames_of(Exhibit.new("", [object("1 m"), object("2 m"), orange]))
+  marks = frames.flat_map(frame => frame.part("/object"))
+  expect marks.all(mark => mark.style.fill == mark.style.stroke and mark.style.fill_opacity > 0.25)
+  expect Set.of(marks.map(mark => mark.style.stroke)).keys() is [_, _, "#ff8000"]
+}
+
+test "the colors that the program chooses are light enough to show on dark water" {
+  expect palette.all(color => color.to_oklab().0 > 0.7)
 }
 
 test "the curator's words can't become markup" {

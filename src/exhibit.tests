@@ -42,6 +42,10 @@ test "a mistake names its object" {
     message: "Cod: expected a number at character 8 of the outline",
   }
 
+  expect parse_entries([entry("Cod", "1 m", "M0 0 h5")]) fails ExhibitError {
+    message: "Cod: an outline has to be at least 1e-9 wide and high",
+  }
+
   expect parse_entries([
     Entry { ..entry("Cod", "1 m"), color: colors.parse("#ffffff00") },
   ]) fails ExhibitError { message: "Cod: a color can't be transparent" }

@@ -17,6 +17,17 @@ test "a curve is measured by where it goes, and not by its control points" {
   expect outline.width.is_near(10_000.0, 1e-6) and outline.height.is_near(height, 1e-6)
 }
 
+test "a side that's drawn as a nearly straight arc keeps the outline's shape" {
+  outline = Outline.parse("M0 0 A1e18 1e18 0 0 0 10 0 v5 z")
+  expect outline.width.is_near(10_000.0, 1e-6) and outline.height.is_near(5000.0, 1e-6)
+  expect outline.open_paths == ""
+}
+
+test "a path with no Z is closed if it misses its start by no more than rounding" {
+  expect Outline.parse("M0 0 h100 v50 L0.01 0").open_paths == ""
+  expect Outline.parse("M0 0 h100 v50 L1 0").closed_paths == ""
+}
+
 test "an outline that can't be measured is refused" {
   expect Outline.parse(each("M1 1", "M1 1 z", "M0 0 h5", "M0 0 v5")) fails OutlineError.flat
   expect Outline.parse(

@@ -30,6 +30,11 @@ pub fn Exhibit.new(title: Str, objects: [Object]) -> Exhibit {
 }
 
 pub fn Exhibit.parse(source: [u8]) -> Exhibit {
+  // No entry in the file is left out.
+  claim if succeeds {
+    any json.decode_strict<Listing> returned listed { result.objects.size == listed.objects.size }
+  }
+
   listing = json.decode_strict<Listing>(source) catch e { fail ExhibitError { message: "{e}" } }
   if listing.objects.is_empty() { fail ExhibitError { message: "there are no objects" } }
 

@@ -70,6 +70,8 @@ fn readings(object: Object, pace: Pace) -> List<Reading> {
 // A hair that's measured by its width can be drawn so long that the camera pulls back far beyond
 // the objects that follow it.
 pub fn Film.check_nothing_is_dwarfed(self) {
+  claim fails == @scenes.any(scene => scene.stop.place.is_too_small_to_see(scene.stop.departure))
+
   dwarfed = @scenes.find_where(scene => scene.stop.place.is_too_small_to_see(scene.stop.departure))
     else return
   longest = @scenes[..dwarfed].max_by(scene => scene.stop.place.longest_side())

@@ -1,0 +1,30 @@
+import ./samples { Sketch, Sketches, exhibit_of, plain_sketch, sketch_of }
+
+// This compares digits and exponents, so that no rounding comes into it.
+fn is_over_ten_times(larger: Sketch, smaller: Sketch) -> Bool {
+  powers = larger.exponent + (larger.outlier else 0) - smaller.exponent - (smaller.outlier else 0)
+  powers > 1 or (powers == 1 and larger.digit > smaller.digit)
+}
+
+fn printed_gaps(exhibit: Exhibit) -> List<Text> {
+  rows = gap_list(exhibit, 10.0)
+  rows.lines().filter(row => row.starts_with("Thing")).map(row => copy row.cut_text("  ×").0)
+}
+
+test "every gap is printed, and nothing else" (sketches: Sketches) {
+  exhibit = exhibit_of(sketches)
+  var expected = List<Text>()
+  for i in 1..exhibit.objects.size {
+    (smaller, larger) = (exhibit.objects[i - 1].name, exhibit.objects[i].name)
+    if is_over_ten_times(sketch_of(larger, sketches), sketch_of(smaller, sketches)) {
+      expected.push("{smaller}  {larger}")
+    }
+  }
+
+  expect printed_gaps(exhibit) == expected
+}
+
+test "there can be a gap between every two objects" {
+  sketches = List.filled_by(8, index => Sketch { ..plain_sketch, outlier: 2 * index })
+  expect printed_gaps(exhibit_of(sketches)).size == 7
+}

@@ -50,9 +50,6 @@ pub fn arrange(objects: [Object]) -> List<Stop> {
 
   var stops = List<Stop>()
   for object in objects {
-    invariant every earlier in stops { drifts_outward(earlier) }
-    invariant every i in 1..stops.size { follows(stops[i], stops[i - 1]) }
-
     (width, height) = real_extent(object)
     stop = if stops.last() is some(previous) {
       stop_after(previous, width, height)

@@ -242,6 +242,13 @@ test "the colors that the program chooses are light enough to show on dark water
   expect palette.all(color => color.to_oklab().0 > 0.7)
 }
 
+test "a whale that's the color of the water can still be seen, and so can its name" {
+  whale = Object { ..object("30 m"), color: colors.parse("#0b3a58") }
+  frame = frames_of(Exhibit.new("", [whale]))[0]
+  expect frame.objects[0].marks.all(mark => mark.style.stroke != "#0b3a58")
+  expect frame.part("/caption/name")[0].style.fill != "#0b3a58"
+}
+
 test "the curator's words can't become markup" {
   odd = Object { ..object("1 m", caption: "a < b & \u{1}"), name: "</title><script>" }
   film = Film.shortest(Exhibit.new("<script>Sea", [odd]), brisk)

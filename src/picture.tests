@@ -1,4 +1,5 @@
 // These tests measure what a viewer would show, and compare it with what the curator wrote.
+import html
 import ./exhibit { Exhibit }
 import ./real_size { Direction }
 import ./samples { Shape, Sketch, Sketches, exhibit_of, object, plain_sketch, sketch_of }
@@ -247,6 +248,45 @@ test "a whale that's the color of the water can still be seen, and so can its na
   frame = frames_of(Exhibit.new("", [whale]))[0]
   expect frame.objects[0].marks.all(mark => mark.style.stroke != "#0b3a58")
   expect frame.part("/caption/name")[0].style.fill != "#0b3a58"
+}
+
+// How much light a color gives off, from 0 to 1.
+fn luminance(paint: Str) -> F64 {
+  color = colors.parse(paint) else panic("it's a color")
+  [red, green, blue] = [color.red(), color.green(), color.blue()].map(
+    channel => colors.srgb_to_linear(F64(channel) / 255.0)
+  ) else panic("there are three")
+  0.2126 * red + 0.7152 * green + 0.0722 * blue
+}
+
+// Goes by WCAG's ratio of contrast, against each color that the water and the floor are made of.
+fn expect_all_stands_out(color: Color?) {
+  objects = [object("1 m"), object("900 m", caption: "Big.")].map(each => Object { ..each, color })
+  film = Film.shortest(Exhibit.new("Sea", objects), brisk)
+  var svg = ""
+  shots.each_shot(film, shot => { svg = draw(film, shot) })
+
+  var grounds = List<Text>()
+  for token in html.tokens(svg) {
+    :start(tag) = token else continue
+    paint = (if tag.name == "rect" { tag.get("fill") } else { tag.get("stop-color") }) else continue
+    if not paint.starts_with("url") { grounds.push(paint) }
+  }
+
+  expect grounds.size == 3
+  for mark in Frame.read(svg).marks {
+    if mark.kind != :text and mark.style.part == "" { continue }  // It's the backdrop.
+    paint = if mark.kind == :text { mark.style.fill } else { mark.style.stroke }
+    expect grounds.all(ground => (luminance(paint) + 0.05) / (luminance(ground) + 0.05) >= 2.5)
+  }
+}
+
+test "lines and words stand out from the water, in any color" (red: u8, green: u8, blue: u8) {
+  expect_all_stands_out(colors.rgb(red, green, blue))
+}
+
+test "lines and words stand out from the water in the purest colors" {
+  expect_all_stands_out(colors.rgb(each(0, 128, 255), each(0, 128, 255), each(0, 128, 255)))
 }
 
 test "the curator's words can't become markup" {

@@ -10,8 +10,6 @@
   before it. The curator can change the 10. A gap is listed, and doesn't stop the film.
 - **May the camera rush to meet a running time?** No. Its moves keep their pace, so a running time
   has to cover them as well as the captions.
-- **Is an object visible if the curator gives it the water's own dark blue?** It's accepted, and is
-  hard to see. Only a transparent color is refused.
 
 ## Rules that must always hold
 1. Objects on screen together are in true proportion, to each other and to the ruler.

@@ -13,6 +13,9 @@ import ./shots { Caption, Shot }
 
 const bright = colors.rgb(0xee, 0xf6, 0xfa)
 
+// In Oklab, where black is 0 and white is 1. Pure red is just above this.
+const least_lightness = 0.62
+
 // For objects with no color of their own. Neighbors contrast.
 const palette = [
   colors.rgb(0x7f, 0xe0, 0xa8),
@@ -24,7 +27,7 @@ const palette = [
 
 pub fn draw(film: Film, shot: Shot) -> Text {
   // Every object is drawn to the scale of one view, which is also the ruler's.
-  claim before draw_outline(object, scale, _, _, _, _) {
+  claim before draw_outline(object, scale, _, _, _, _, _) {
     proportion.is_to_scale(object, scale, shot.view)
   }
 
@@ -52,6 +55,18 @@ fn color_of(film: Film, scene: Size) -> Color {
   film.scenes[scene].object.color else palette[scene % palette.size]
 }
 
+// Lines and words have to show against the dark water, so a dark color has white added for them.
+fn ink_of(film: Film, scene: Size) -> Color {
+  var ink = color_of(film, scene)
+  while ink.to_oklab().0 < least_lightness {
+    ink = colors.rgb(lighter(ink.red()), lighter(ink.green()), lighter(ink.blue()))
+  }
+
+  ink
+}
+
+fn lighter(channel: u8) -> u8 { channel.saturating_add(5) }
+
 fn is_on_screen(film: Film, scene: Size, view: View) -> Bool {
   place = film.scenes[scene].stop.place
   place.right() > view.left
@@ -68,14 +83,22 @@ fn draw_object(film: Film, scene: Size, view: View) -> Html {
 
   // The line thins as an object shrinks, or it would make a speck look larger than it is.
   stroke = min(view.pixels(place.longest_side()) / 50.0, 1.6) / scale
-  draw_outline(object, scale, x, y, stroke, color_of(film, scene))
+  draw_outline(object, scale, x, y, stroke, ink_of(film, scene), color_of(film, scene))
 }
 
-fn draw_outline(object: Object, scale: F64, x: F64, y: F64, stroke: F64, color: Color) -> Html {
+fn draw_outline(
+  object: Object,
+  scale: F64,
+  x: F64,
+  y: F64,
+  stroke: F64,
+  ink: Color,
+  fill: Color,
+) -> Html {
   """
-    <g class="object" transform="translate({x.round_to(3)} {y.round_to(3)}) scale({scale})" stroke="{color}" stroke-width="{stroke.round_to(2)}" stroke-linejoin="round" stroke-linecap="round">
+    <g class="object" transform="translate({x.round_to(3)} {y.round_to(3)}) scale({scale})" stroke="{ink}" stroke-width="{stroke.round_to(2)}" stroke-linejoin="round" stroke-linecap="round">
     <title>{object.name}</title>
-    <path d="{object.outline.closed_paths}" fill="{color}" fill-opacity="0.45"/>
+    <path d="{object.outline.closed_paths}" fill="{fill}" fill-opacity="0.45"/>
     <path d="{object.outline.open_paths}" fill="none"/>
     </g>
     """
@@ -94,7 +117,7 @@ fn draw_caption(film: Film, caption: Caption, view: View) -> Html {
   font_size = captions.size_to_fit("{name}  {size}", 42.0)
   """
     <g class="caption" opacity="{caption.opacity.round_to(3)}" fill="{bright}">
-    <text x="{margin}" y="68" font-size="{font_size}" fill="{color_of(film, caption.scene)}"><tspan class="name">{name}</tspan><tspan dx="0.8em" font-size="60%">{size}</tspan></text>
+    <text x="{margin}" y="68" font-size="{font_size}" fill="{ink_of(film, caption.scene)}"><tspan class="name">{name}</tspan><tspan dx="0.8em" font-size="60%">{size}</tspan></text>
     {lines}
     {draw_labels(film, caption.scene, view)}
     </g>
@@ -103,10 +126,10 @@ fn draw_caption(film: Film, caption: Caption, view: View) -> Html {
 
 fn draw_labels(film: Film, scene: Size, view: View) -> Html {
   current = film.scenes[scene]
-  var marks = labels.dimension(current.object, current.stop.place, view, color_of(film, scene))
+  var marks = labels.dimension(current.object, current.stop.place, view, ink_of(film, scene))
   if scene > 0 {
     smaller = film.scenes[scene - 1]
-    marks.add(labels.neighbor(smaller.object, smaller.stop.place, view, color_of(film, scene - 1)))
+    marks.add(labels.neighbor(smaller.object, smaller.stop.place, view, ink_of(film, scene - 1)))
   }
 
   marks

@@ -247,6 +247,7 @@ test "a whale that's the color of the water can still be seen, and so can its na
   whale = Object { ..object("30 m"), color: colors.parse("#0b3a58") }
   frame = frames_of(Exhibit.new("", [whale]))[0]
   expect frame.objects[0].marks.all(mark => mark.style.stroke != "#0b3a58")
+  expect frame.objects[0].marks.all(mark => mark.style.fill == "#0b3a58")
   expect frame.part("/caption/name")[0].style.fill != "#0b3a58"
 }
 

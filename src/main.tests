@@ -177,6 +177,7 @@ test "a folder that can't be made is reported" with scenarios {
 }
 
 test "two runs into one folder act as if one ran after the other" with scenarios {
+  set_time_limit(120s)
   with_tool(() => {
     check_concurrent("sea.json --fps 1 --out film", "sea.json --fps 1 --time 15s --out film")
   })

@@ -1,5 +1,5 @@
 // browser.sh runs this in Chromium, beside the ocean example's plan and its film, which has 480
-// frames at 2 a second. The verdict is left as the page's text.
+// frames at 2 a second, and those of languages.json. The verdict is left as the page's text.
 const [width, height] = [1920, 1080];
 const unitMeters = { "µm": 1e-6, um: 1e-6, mm: 1e-3, cm: 1e-2, m: 1, km: 1e3, nm: 1e-9 };
 
@@ -92,6 +92,15 @@ async function checkObject(object, svg, pixels) {
   }
 }
 
+// Puts the last frame of a row of a plan on the page.
+function showLastFrame(folder, row) {
+  const source = read(`${folder}/frame-${row.split("-").at(-1).padStart(6, "0")}.svg`);
+  const svg = new DOMParser().parseFromString(source, "image/svg+xml").documentElement;
+  expect(!svg.querySelector("parsererror"), `the frame of ${row} isn't well formed`);
+  document.body.replaceChildren(svg);
+  return svg;
+}
+
 // Looks at the last frame of each object's caption.
 async function checkFrames() {
   const { objects } = JSON.parse(read("ocean.json"));
@@ -99,11 +108,7 @@ async function checkFrames() {
   let neighbor;
   for (const row of rows) {
     const object = objects.find(each => row.startsWith(each.name + "  "));
-    const source = read(`film/frame-${row.split("-").at(-1).padStart(6, "0")}.svg`);
-    const svg = new DOMParser().parseFromString(source, "image/svg+xml").documentElement;
-    expect(!svg.querySelector("parsererror"), `the frame of ${object.name} isn't well formed`);
-    document.body.replaceChildren(svg);
-
+    const svg = showLastFrame("film", row);
     const pixels = await pixelsOf(svg);
     await checkObject(object, svg, pixels);
     if (neighbor) await checkObject(neighbor, svg, pixels);
@@ -114,6 +119,12 @@ async function checkFrames() {
       expect(ink.spots.size > 100, `"${part}" can't be seen in the frame of ${object.name}`);
     }
   }
+}
+
+function checkLanguages() {
+  const svg = showLastFrame("languages", read("languages.txt").split("\n")[1]);
+  const [name, size] = [...svg.querySelector(".caption > text").children].map(span => span.getBBox());
+  expect(name.x + name.width < size.x, "the size isn't clear of the name");
 }
 
 // The page gets a clock that only moves when this moves it.
@@ -158,7 +169,7 @@ async function checkPlayer() {
   await expectAfter(2, 304);
 }
 
-checkFrames().then(checkPlayer).then(
+checkFrames().then(checkLanguages).then(checkPlayer).then(
   () => { document.body.textContent = "All checks passed"; },
   error => { document.body.textContent = `Failed: ${error.message}`; },
 );

@@ -9,8 +9,9 @@ browser=$(command -v chromium || command -v chromium-browser || command -v googl
 }
 
 here=$(dirname "$0")
-cp "$here/browser.js" "$here/../examples/ocean.json" .
+cp "$here/browser.js" "$here/languages.json" "$here/../examples/ocean.json" .
 "$PROGRAM" ocean.json --fps 2 --time 4m --out film > plan.txt
+"$PROGRAM" languages.json --fps 1 --out languages > languages.txt
 echo '<!doctype html><meta charset="utf-8"><body><script src="browser.js"></script>' > checks.html
 
 HOME=$PWD "$browser" --headless ${STET_NO_BROWSER_SANDBOX:+--no-sandbox} --user-data-dir=profile \

@@ -121,10 +121,60 @@ async function checkFrames() {
   }
 }
 
+// Returns the visible characters from left to right, given where the middle of each one is.
+function leftToRight(text, middleOf) {
+  return text.split("")
+    .map((character, at) => ({ character, at }))
+    .filter(each => /[^\s\p{Cf}]/u.test(each.character))
+    .sort((a, b) => middleOf(a.at) - middleOf(b.at))
+    .map(each => each.character).join("");
+}
+
+// A web page is the model. It gives `line` the direction of the `whole` that it's part of.
+function asOnAPage(line, whole = line) {
+  const paragraph = document.body.appendChild(document.createElement("div"));
+  Object.assign(paragraph, { dir: "auto", textContent: whole });
+  Object.assign(paragraph, { dir: getComputedStyle(paragraph).direction, textContent: line });
+  paragraph.style.whiteSpace = "nowrap";
+  const range = new Range();
+  return leftToRight(line, at => {
+    range.setStart(paragraph.firstChild, at);
+    range.setEnd(paragraph.firstChild, at + 1);
+    const box = range.getBoundingClientRect();
+    return box.x + box.width / 2;
+  });
+}
+
+function expectOrder(element, expected) {
+  const drawn = leftToRight(element.textContent, at => {
+    const box = element.getExtentOfChar(at);
+    return box.x + box.width / 2;
+  });
+  expect(drawn === expected, `"${drawn}" is drawn in place of "${expected}"`);
+}
+
+// Each piece of the curator's writing reads in its own direction, and disturbs no other.
 function checkLanguages() {
-  const svg = showLastFrame("languages", read("languages.txt").split("\n")[1]);
-  const [name, size] = [...svg.querySelector(".caption > text").children].map(span => span.getBBox());
-  expect(name.x + name.width < size.x, "the size isn't clear of the name");
+  const { title, objects } = JSON.parse(read("languages.json"));
+  const rows = read("languages.txt").split("\n").slice(1);
+  for (const [index, object] of objects.entries()) {
+    const svg = showLastFrame("languages", rows[index]);
+    const headline = svg.querySelector(".caption > text");
+    expectOrder(headline, asOnAPage(object.name) + asOnAPage(object.size));
+    const [name, size] = [...headline.children].map(span => span.getBBox());
+    expect(name.x + name.width < size.x, "the size isn't clear of the name");
+
+    for (const line of svg.querySelectorAll(".caption > text[font-size='24']")) {
+      expectOrder(line, asOnAPage(line.textContent.replace(/\p{Cf}/gu, ""), object.caption));
+    }
+
+    expectOrder(svg.querySelector(":scope > text"), asOnAPage(title));
+    const neighbor = objects[index - 1];
+    if (neighbor) {
+      const expected = `${asOnAPage(neighbor.name)},${asOnAPage(neighbor.size)}`;
+      expectOrder(svg.querySelector(".neighbor text"), expected);
+    }
+  }
 }
 
 // The page gets a clock that only moves when this moves it.

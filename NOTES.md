@@ -31,6 +31,8 @@
 - A color can't be transparent.
 - A caption of more than two lines is shown as several pages, each for its own reading time. A name
   or a title that's too long for its line is set smaller.
+- A name, a caption or a title reads in the direction of its first letter, so Hebrew and Arabic go
+  from right to left. Captions are still set against the left margin.
 - A move takes 1.2 seconds, plus the square root of the number of powers of ten that it crosses.
 - A running time is rounded down to a whole frame. The times that are printed are rounded up to a
   tenth of a second.

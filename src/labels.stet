@@ -5,6 +5,7 @@ import ./camera { View, ease, floor, margin, screen_width }
 import ./captions
 import ./exhibit { Object }
 import ./layout { Place }
+import ./writing { isolated }
 
 // Draws a dimension line along the side that was measured, with the size above the object.
 pub fn dimension(object: Object, place: Place, view: View, color: Color) -> Html {
@@ -40,7 +41,7 @@ pub fn neighbor(object: Object, place: Place, view: View, color: Color) -> Html 
   remark = if place.is_too_small_to_see(view) { " (too small to see)" } else { "" }
   """
     <g class="neighbor"><path d="M{x.round_to(2)} {floor + 5.0}v11" stroke="{color}"/>
-    {centered("{object.name}, {object.size.label}{remark}", x, floor + 35.0, color)}{locator(place, view, color)}</g>
+    {centered("{isolated(object.name)}, {object.size.label}{remark}", x, floor + 35.0, color)}{locator(place, view, color)}</g>
     """
 }
 

@@ -10,6 +10,7 @@ import ./labels
 import ./proportion
 import ./ruler
 import ./shots { Caption, Shot }
+import ./writing { directed, isolated }
 
 const bright = colors.rgb(0xee, 0xf6, 0xfa)
 
@@ -109,11 +110,11 @@ fn draw_caption(film: Film, caption: Caption, view: View) -> Html {
   var lines = List<Html>()
   for row, line in scene.readings[caption.page].page.lines {
     lines.push("""
-      <text x="{margin}" y="{108 + 31 * row}" font-size="{captions.font_size}">{line}</text>
+      <text x="{margin}" y="{108 + 31 * row}" font-size="{captions.font_size}">{directed(line, scene.object.caption)}</text>
       """)
   }
 
-  (name, size) = (scene.object.name, scene.object.size.label)
+  (name, size) = (isolated(scene.object.name), scene.object.size.label)
   font_size = captions.size_to_fit("{name}  {size}", 42.0)
   """
     <g class="caption" opacity="{caption.opacity.round_to(3)}" fill="{bright}">
@@ -138,6 +139,6 @@ fn draw_labels(film: Film, scene: Size, view: View) -> Html {
 fn draw_title(title: Str) -> Html {
   font_size = captions.size_to_fit(title, 16.0, captions.line_width / 2.0)
   """
-    <text x="{screen_width - margin}" y="698" font-size="{font_size}" text-anchor="end" fill="#7f9bb0">{title}</text>
+    <text x="{screen_width - margin}" y="698" font-size="{font_size}" text-anchor="end" fill="#7f9bb0">{isolated(title)}</text>
     """
 }

@@ -6,5 +6,5 @@
   {"name": "鲸鲨", "size": "12 m", "outline": "M0 0h4v1z", "caption": "最大的鱼。"},
   {"name": "לווייתן כחול", "size": "30 m", "outline": "M0 0h4v1z", "caption": "הלווייתן הכחול הוא בעל החיים הגדול ביותר שחי אי פעם על פני כדור הארץ, ושמו Balaenoptera musculus ניתן לו בשנת 1758."},
   {"name": "52 Hz לווייתן", "size": "31 m", "outline": "M0 0h4v1z", "caption": "52 הרץ: הקול של Blue whale בודד."},
-  {"name": "Titanic", "size": "269 m", "outline": "M0 0h4v1z", "caption": "The end."}
+  {"name": "Titanic\u200f", "size": "269 m", "outline": "M0 0h4v1z", "caption": "The end."}
 ]}

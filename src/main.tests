@@ -111,6 +111,26 @@ test "an object that would be too small to see during its caption is refused" wi
   })
 }
 
+test "a neighbor that can't be seen is listed, even if the sizes are close" with scenarios {
+  with_tool(() => {
+    write_file(
+      "kelp.json",
+      """
+        \{"objects": [
+          \{"name": "Krill", "size": "6 cm", "outline": "M0 0h4v1z"},
+          \{"name": "Kelp", "size": "30 cm wide", "outline": "M0 0h1v150h-1z"}
+        ]}
+        """,
+    )
+    expect run_command("kelp.json").stdout.ends_with("""
+      No gaps: no object is more than 10 times the size of the one before it.
+
+      Krill is too small to see beside Kelp.
+
+      """)
+  })
+}
+
 test "an exhibit may begin with a byte-order mark" with scenarios {
   with_tool(() => {
     write_file("marked.json", "\u{feff}{sea}")

@@ -1,6 +1,7 @@
 // These tests run the real main on a simulated machine.
 import html
 import server/scenarios { CommandResult, check_concurrent, read_file, run_command, write_file }
+import ./samples { Sketches, file_of }
 import ./screening { Frame }
 
 const sea = """
@@ -13,6 +14,10 @@ const sea = """
 
 fn with_tool(scene: fn()) {
   scenarios.run(main, autostart: false, files: [("sea.json", sea)], scene)
+}
+
+fn saved_frame(number: Int) -> Frame {
+  Frame.read(read_file("film/frame-{number.zero_pad(6)}.svg") else panic("it's saved"))
 }
 
 test "it prints the plan" with scenarios {
@@ -131,6 +136,28 @@ test "a neighbor that can't be seen is listed, even if the sizes are close" with
   })
 }
 
+test "each object is seen beside its neighbor, or the curator is told" (sketches: Sketches)
+    with scenarios {
+  set_time_limit(120s)
+  with_tool(() => {
+    write_file("things.json", file_of(sketches))
+    result = run_command("things.json --fps 1 --reading-speed 1000 --out film")
+    if result.exit_code == 2 and result.stderr.contains("it would be too small to see") { return }
+
+    expect result.exit_code == 0
+    rows = result.stdout.lines()
+    for at in 2..=sketches.size {
+      (neighbor, name) = (rows[at - 1].cut_text("  ").0, rows[at].cut_text("  ").0)
+      seen = saved_frame(frame_range(rows[at]).1).object(neighbor)
+      pixels = seen.map(each => max(each.box.width(), each.box.height())) else 0.0
+
+      // The camera drifts back by a few percent more after a caption's last frame.
+      is_listed = rows.has("{neighbor} is too small to see beside {name}.")
+      expect if is_listed { pixels < 2.1 } else { pixels >= 2.0 }
+    }
+  })
+}
+
 test "an exhibit may begin with a byte-order mark" with scenarios {
   with_tool(() => {
     write_file("marked.json", "\u{feff}{sea}")
@@ -154,8 +181,7 @@ test "the saved frames show each object and its caption when the plan says" with
     for index, name in ["Krill", "Herring", "Whale"] {
       (first, last) = frame_range(plan.lines()[index + 1])
       for number in first..=last {
-        frame =
-          Frame.read(read_file("film/frame-{number.zero_pad(6)}.svg") else panic("it's saved"))
+        frame = saved_frame(number)
         expect frame.headline == name and frame.shows_clearly(name)
         expect frame.marks.any(mark => mark.text == "It eats krill.") == (name == "Whale")
         expect frame.marks.any(mark => mark.text == "Sea")

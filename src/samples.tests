@@ -1,4 +1,5 @@
 // Objects and exhibits for the other modules' tests.
+import json
 import ./exhibit { Exhibit, Object }
 import ./outline { Outline }
 import ./real_size { Direction, RealSize }
@@ -72,16 +73,26 @@ pub const plain_sketch = Sketch {
   words: 0,
 }
 
-pub fn exhibit_of(sketches: Sketches) -> Exhibit {
+pub fn exhibit_of(sketches: Sketches) -> Exhibit { Exhibit.parse(file_of(sketches)) }
+
+data Listing { title: Text, objects: List<Entry> }
+data Entry { name: Text, size: Text, outline: Text, caption: Text }
+
+Listing is json.Json
+
+// Writes the sketches out as a curator would.
+pub fn file_of(sketches: Sketches) -> Text {
   objects = List.filled_by(sketches.size, index => {
     sketch = sketches[index]
-    size = "{sketch.digit}e{sketch.exponent + (sketch.outlier else 0)} m {sketch.direction.name}"
-    caption = List.filled_by(sketch.words, word => "w{word}").join(" ")
-    outline = Outline.parse(sketch.shape.path(F64(sketch.width), F64(sketch.height)))
-    Object { name: "Thing {index}", caption, size: RealSize.parse(size), outline, color: none }
+    Entry {
+      name: "Thing {index}",
+      size: "{sketch.digit}e{sketch.exponent + (sketch.outlier else 0)} m {sketch.direction.name}",
+      outline: sketch.shape.path(F64(sketch.width), F64(sketch.height)),
+      caption: List.filled_by(sketch.words, word => "w{word}").join(" "),
+    }
   })
 
-  Exhibit.new("Things", objects)
+  json.encode(Listing { title: "Things", objects })
 }
 
 pub fn sketch_of(name: Str, sketches: [Sketch]) -> Sketch {

@@ -16,7 +16,8 @@
 2. Objects are introduced in order of size, each exactly once.
 3. Every object stays wholly visible for its caption's reading time.
 4. The film runs for the time that I asked for, or that time is refused as too short.
-5. Every object but the smallest is seen beside the one before it, and no two overlap.
+5. Every object but the smallest is seen beside the one before it, or I'm told that the one before it
+   is too small to see. No two overlap.
 6. The zoom is continuous: the camera never cuts, and never zooms back in.
 7. Every gap that needs another object is listed.
 

@@ -49,6 +49,7 @@ fn run(options: Options) {
   if options.out is some(out) { folder.save(film, out.path()) }
 
   plan = "{report.running_order(film)}\n{report.gap_list(exhibit, options.gap)}"
+    + report.unseen_neighbors(film)
   io.with_stdout(print => print(plan))
 }
 

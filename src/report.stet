@@ -1,4 +1,5 @@
 // What the command prints for the curator.
+import printf
 import unicode
 import ./exhibit { Exhibit }
 import ./film { Film }
@@ -44,4 +45,19 @@ pub fn gap_list(exhibit: Exhibit, max_ratio: MaxRatio) -> Text {
   }
 
   "{found.size.with_noun("gap")}, where an object is {too_large}:\n{unicode.format_table(rows, [])}"
+}
+
+// The gaps don't tell of all these, since an outline can be far longer than its measured side.
+// There's a blank line before them, if there are any.
+pub fn unseen_neighbors(film: Film) -> Text {
+  var lines = ""
+  for at in 1..film.scenes.size {
+    (neighbor, scene) = (film.scenes[at - 1], film.scenes[at])
+    if neighbor.stop.place.is_too_small_to_see(scene.stop.departure) {
+      line = "{neighbor.object.name} is too small to see beside {scene.object.name}."
+      lines.add("{printf.replace_control_chars(line)}\n")
+    }
+  }
+
+  if lines.is_empty() { "" } else { "\n{lines}" }
 }

@@ -1,4 +1,6 @@
-import ./samples { Sketch, Sketches, exhibit_of, plain_sketch, sketch_of }
+import ./exhibit { Object }
+import ./samples { Sketch, Sketches, exhibit_of, object, plain_sketch, sketch_of }
+import ./screening { brisk }
 
 // This compares digits and exponents, so that no rounding comes into it.
 fn is_over_ten_times(larger: Sketch, smaller: Sketch) -> Bool {
@@ -27,4 +29,12 @@ test "every gap is printed, and nothing else" (sketches: Sketches) {
 test "there can be a gap between every two objects" {
   sketches = List.filled_by(8, index => Sketch { ..plain_sketch, outlier: 2 * index })
   expect printed_gaps(exhibit_of(sketches)).size == 7
+}
+
+test "a name can't send commands to the terminal" {
+  exhibit = Exhibit.new("", [Object { ..object("1 m"), name: "\u{1b}[2J" }, object("1 km")])
+  film = Film.shortest(exhibit, brisk)
+  for printed in [running_order(film), gap_list(exhibit, 10.0), unseen_neighbors(film)] {
+    expect printed.contains("\u{fffd}[2J") and not printed.contains("\u{1b}")
+  }
 }

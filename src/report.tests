@@ -31,6 +31,16 @@ test "there can be a gap between every two objects" {
   expect printed_gaps(exhibit_of(sketches)).size == 7
 }
 
+fn gap_row(smaller: Str, larger: Str, max_ratio: MaxRatio = 10.0) -> Text {
+  rows = gap_list(Exhibit.new("", [object(smaller), object(larger)]), max_ratio)
+  rows.lines().get(2) else ""
+}
+
+test "a gap's numbers aren't rounded so far that they mislead" {
+  expect gap_row("1.04 m", "103 m") == "Thing  Thing   ×99   10.3 m"
+  expect gap_row("10 m", "103 m") == "Thing  Thing   ×10.3  32 m"
+}
+
 test "a name can't send commands to the terminal" {
   exhibit = Exhibit.new("", [Object { ..object("1 m"), name: "\u{1b}[2J" }, object("1 km")])
   film = Film.shortest(exhibit, brisk)

@@ -41,6 +41,37 @@ test "a gap's numbers aren't rounded so far that they mislead" {
   expect gap_row("10 m", "103 m") == "Thing  Thing   ×10.3  32 m"
 }
 
+// Turns a printed number, such as 1,500 or 2×10⁻⁵, into one that a curator can type.
+fn as_typed(printed: Str) -> Text {
+  var typed = printed.replace(",", "").replace("×10", "e").replace("⁻", "-")
+  for digit, raised in "⁰¹²³⁴⁵⁶⁷⁸⁹".char_list() { typed = typed.replace("{raised}", "{digit}") }
+  typed
+}
+
+type Digits = Int where 100 <= it <= 999
+type Powers = Int where 0 <= it <= 6
+type Start = Int where -45 <= it <= 40
+
+test "adding objects of the printed sizes closes a gap, whose printed jump is over the limit" (
+  first: Digits,
+  last: Digits?,
+  start: Start,
+  powers: Powers,
+) {
+  // Without `last`, the jump is a power of ten, and there may be no room for rounding at all.
+  max_ratio: MaxRatio = each(2.0, 3.5, 10.0)
+  ends = ["{first}e{start} m", "{last else first}e{start + powers} m"]
+  row = gap_row(ends[0], ends[1], max_ratio)
+  (jump, sizes) = (row.cut_text("  ×").1 else "").cut(' ')
+  if not row.is_empty() {
+    expect as_typed(jump).to_float() is some(ratio) and ratio > max_ratio
+  }
+
+  added = sizes?.trim().split_text(", ").map(as_typed) else []
+  filled = Exhibit.new("", (ends + added).map(size => object(size)))
+  expect gap_list(filled, max_ratio).starts_with("No gaps")
+}
+
 test "a name can't send commands to the terminal" {
   exhibit = Exhibit.new("", [Object { ..object("1 m"), name: "\u{1b}[2J" }, object("1 km")])
   film = Film.shortest(exhibit, brisk)

@@ -37,5 +37,7 @@
 - A move takes 1.2 seconds, plus the square root of the number of powers of ten that it crosses.
 - A running time is rounded down to a whole frame. The times that are printed are rounded up to a
   tenth of a second.
+- A gap's numbers are printed to two digits, or to as many more as it takes for the jump to be over
+  the limit, and for the suggested sizes to close the gap.
 - The ruler changes to a larger unit once it's long enough to show two of them.
 - Two runs that save to one folder take turns. One that's cut short leaves no play-frames.html.

@@ -15,6 +15,16 @@ spec fn ends_a_gap(objects: [Object], at: Int, max_ratio: F64) -> Bool {
     and objects[at].size.meters / objects[at - 1].size.meters > max_ratio * 1.000_000_000_001
 }
 
+fn is_gap(ratio: F64, max_ratio: MaxRatio) -> Bool { ratio > max_ratio * rounding_allowance }
+
+pub fn has_none(sizes: [F64], max_ratio: MaxRatio) -> Bool {
+  for at in 1..sizes.size {
+    if is_gap(sizes[at] / sizes[at - 1], max_ratio) { return false }
+  }
+
+  true
+}
+
 // The objects are in order of size.
 pub fn find(objects: [Object], max_ratio: MaxRatio) -> List<Gap> {
   claim every gap in result { ends_a_gap(objects, gap.larger, max_ratio) }
@@ -28,7 +38,7 @@ pub fn find(objects: [Object], max_ratio: MaxRatio) -> List<Gap> {
   for larger in 1..objects.size {
     smaller_meters = objects[larger - 1].size.meters
     ratio = objects[larger].size.meters / smaller_meters
-    if ratio > max_ratio * rounding_allowance {
+    if is_gap(ratio, max_ratio) {
       gaps.push(Gap { larger, ratio, suggested_meters: bridge(smaller_meters, ratio, max_ratio) })
     }
   }

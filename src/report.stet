@@ -4,7 +4,7 @@ import unicode
 import ./exhibit { Exhibit }
 import ./film { Film }
 import ./gaps { MaxRatio }
-import ./units
+import ./units { Length }
 
 pub fn running_order(film: Film) -> Text {
   var rows: List<List<Text>> = [["Object", "Size", "Caption at", "For", "Frames"]], elapsed = 0
@@ -36,15 +36,38 @@ pub fn gap_list(exhibit: Exhibit, max_ratio: MaxRatio) -> Text {
 
   var rows: List<List<Text>> = [["After", "Before", "Jump", "Add objects of about"]]
   for gap in found {
+    (smaller, larger) = (exhibit.objects[gap.larger - 1], exhibit.objects[gap.larger])
     rows.push([
-      exhibit.objects[gap.larger - 1].name,
-      exhibit.objects[gap.larger].name,
-      "×{units.rough_number_text(gap.ratio)}",
-      gap.suggested_meters.map(units.rough_length_text).join(", "),
+      smaller.name,
+      larger.name,
+      jump_text(gap.ratio, max_ratio),
+      suggestion_text(smaller.size.meters, gap.suggested_meters, larger.size.meters, max_ratio),
     ])
   }
 
   "{found.size.with_noun("gap")}, where an object is {too_large}:\n{unicode.format_table(rows, [])}"
+}
+
+fn jump_text(ratio: F64, max_ratio: MaxRatio) -> Text {
+  digits = fewest_digits(count => units.rounded(ratio, count) > max_ratio)
+  "×{units.number_text(units.rounded(ratio, digits))}"
+}
+
+// The sizes are rounded as far as they can be while still closing the gap.
+fn suggestion_text(smaller: F64, suggested: [F64], larger: F64, max_ratio: MaxRatio) -> Text {
+  digits = fewest_digits(count => {
+    sizes = [smaller] + suggested.map(meters => Length.rough(meters, count).meters()) + [larger]
+    gaps.has_none(sizes, max_ratio)
+  })
+
+  suggested.map(meters => Length.rough(meters, digits).text()).join(", ")
+}
+
+// Two significant digits are usually enough, and a float has no more than 17.
+fn fewest_digits(is_enough: fn(Int) -> Bool) -> Int {
+  var count = 2
+  while count < 17 and not is_enough(count) { count += 1 }
+  count
 }
 
 // The gaps don't tell of all these, since an outline can be far longer than its measured side.

@@ -58,16 +58,22 @@ fn superscript(number: Int) -> Text {
   text
 }
 
-// Writes a positive number to two significant digits.
-pub fn rough_number_text(number: F64) -> Text {
+// Rounds a positive number to a count of significant digits.
+pub fn rounded(number: F64, significant: Int) -> F64 {
   (digits, exponent) = decimal_digits(number)
-  dropped = max("{digits}".size - 2, 0)
+  dropped = max("{digits}".size - significant, 0)
   kept = digits.mul_div(1, 10.pow(dropped), :half_up) else panic("dividing can't overflow")
-  number_text(F64.from_decimal(kept, exponent + dropped))
+  F64.from_decimal(kept, exponent + dropped)
 }
 
-// Writes a length to two significant digits, in the unit that suits it.
-pub fn rough_length_text(meters: F64) -> Text {
+pub data Length { amount: F64, unit: Unit }
+
+// Rounds a length to a count of significant digits, in the unit that suits it.
+pub fn Length.rough(meters: F64, significant: Int) -> Length {
   unit = Unit.largest_within(meters)
-  "{rough_number_text(meters / unit.to_meters(1.0))} {unit.symbol}"
+  Length { amount: rounded(meters / unit.to_meters(1.0), significant), unit }
 }
+
+pub fn Length.meters(self) -> F64 { @unit.to_meters(@amount) }
+
+pub fn Length.text(self) -> Text { "{number_text(@amount)} {@unit.symbol}" }

@@ -31,6 +31,6 @@ test "numbers are written for visitors" {
 }
 
 test "a rough length has two digits, in a unit that suits it" {
-  expect [0.01224, 0.000316, 1543.0, 1.0, 2e-18].map(rough_length_text)
+  expect [0.01224, 0.000316, 1543.0, 1.0, 2e-18].map(meters => Length.rough(meters, 2).text())
     == ["1.2 cm", "320 µm", "1.5 km", "1 m", "0.002 fm"]
 }

@@ -17,6 +17,11 @@ test "objects are put in order of size, whatever their units, and ties keep thei
   expect exhibit.objects.map(object => object.name) == ["Cell", "Tuna", "Cod", "Ray", "Ship"]
 }
 
+test "a tie keeps its order when one of the sizes is in au" {
+  exhibit = parse_entries([entry("Orbit", "1047185094.9 km"), entry("Disk", "7 au")])
+  expect exhibit.objects.map(object => object.name) == ["Orbit", "Disk"]
+}
+
 test "every field is read" {
   exhibit = Exhibit.parse("""
     \{"title": "Sea", "objects": [\{"name": " Krill ", "size": "6 cm", "color": "#ff8000",

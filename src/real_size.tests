@@ -12,6 +12,25 @@ test "the same length in two units is exactly equal" (count: u16) {
     == RealSize.parse("{centimeters / 100}.{(centimeters % 100).zero_pad(2)} m").meters
 }
 
+type Shift = Int where -25 <= it <= 25
+
+test "a length in any unit is exactly equal to the same in meters" (count: u16, shift: Shift) {
+  (symbol, digits, exponent) = each(
+    ("fm", 1, -15),
+    ("pm", 1, -12),
+    ("nm", 1, -9),
+    ("µm", 1, -6),
+    ("mm", 1, -3),
+    ("cm", 1, -2),
+    ("km", 1, 3),
+    ("au", 149_597_870_700, 0),
+    ("ly", 299_792_458 * 31_557_600, 0),
+  )
+  amount = i128(count) + 1
+  expect RealSize.parse("{amount}e{shift} {symbol}").meters
+    == RealSize.parse("{amount * digits}e{shift + exponent} m").meters
+}
+
 test "a size that can't be understood is refused" {
   expect RealSize.parse(each("", "cm", "6", "1,500 m", "6 cm long or so", "NaN m")) fails :malformed
   expect RealSize.parse("6 furlongs") fails :unknown_unit

@@ -1,17 +1,17 @@
 // The units of length that curators write and the ruler shows.
 
 // A unit is `factor` times ten to the power `exponent`, in meters. The rows go from small to large.
-pub table Unit      | symbol: Str | plural: Str          | exponent: Int | factor: F64     | hint: Str {
-  femtometer        | "fm"        | "femtometers"        | -15           | 1.0             | "a million to the nanometer"
-  picometer         | "pm"        | "picometers"         | -12           | 1.0             | "a thousand to the nanometer"
-  nanometer         | "nm"        | "nanometers"         | -9            | 1.0             | "a million to the millimeter"
-  micrometer        | "µm"        | "micrometers"        | -6            | 1.0             | "a thousand to the millimeter"
-  millimeter        | "mm"        | "millimeters"        | -3            | 1.0             | "a thousand to the meter"
-  centimeter        | "cm"        | "centimeters"        | -2            | 1.0             | "a hundred to the meter"
-  meter             | "m"         | "meters"             | 0             | 1.0             | "each about one long stride"
-  kilometer         | "km"        | "kilometers"         | 3             | 1.0             | "each a thousand meters"
-  astronomical_unit | "au"        | "astronomical units" | 11            | 1.495978707     | "each from Earth to the Sun"
-  light_year        | "ly"        | "light-years"        | 15            | 9.4607304725808 | "each as far as light goes in a year"
+pub table Unit      | symbol: Str | plural: Str          | exponent: Int | factor: Int        | hint: Str {
+  femtometer        | "fm"        | "femtometers"        | -15           | 1                  | "a million to the nanometer"
+  picometer         | "pm"        | "picometers"         | -12           | 1                  | "a thousand to the nanometer"
+  nanometer         | "nm"        | "nanometers"         | -9            | 1                  | "a million to the millimeter"
+  micrometer        | "µm"        | "micrometers"        | -6            | 1                  | "a thousand to the millimeter"
+  millimeter        | "mm"        | "millimeters"        | -3            | 1                  | "a thousand to the meter"
+  centimeter        | "cm"        | "centimeters"        | -2            | 1                  | "a hundred to the meter"
+  meter             | "m"         | "meters"             | 0             | 1                  | "each about one long stride"
+  kilometer         | "km"        | "kilometers"         | 3             | 1                  | "each a thousand meters"
+  astronomical_unit | "au"        | "astronomical units" | 2             | 1_495_978_707      | "each from Earth to the Sun"
+  light_year        | "ly"        | "light-years"        | 2             | 94_607_304_725_808 | "each as far as light goes in a year"
 }
 
 // Micrometers can also be typed with a u, or with the Greek mu in place of the micro sign.
@@ -25,10 +25,11 @@ pub fn Unit.largest_within(meters: F64) -> Unit {
   Unit.all.last_where(unit => unit.to_meters(1.0) <= meters) else :femtometer
 }
 
-// This moves the decimal point instead of multiplying, so that 70 cm is exactly equal to 0.7 m.
+// This works in decimal and only rounds at the end, so that 70 cm is exactly equal to 0.7 m.
+// A length that's too large for a float is infinite.
 pub fn Unit.to_meters(self, amount: F64) -> F64 {
   (digits, exponent) = decimal_digits(amount)
-  F64.from_decimal(digits, exponent + @exponent) * @factor
+  "{i128(digits) * @factor}e{exponent + @exponent}".to_float() else F64.infinity()
 }
 
 fn decimal_digits(number: F64) -> (Int, Int) {

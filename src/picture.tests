@@ -2,7 +2,7 @@
 import html
 import ./exhibit { Exhibit }
 import ./real_size { Direction }
-import ./samples { Shape, Sketch, Sketches, exhibit_of, object, plain_sketch, sketch_of }
+import ./samples { Shape, Sketch, Sketches, as_typed, exhibit_of, object, plain_sketch, sketch_of }
 import ./screening { Frame, Seen, Spare, brisk, frames_of }
 import ./viewer { Bounds, Mark }
 
@@ -94,8 +94,7 @@ const unit_meters: List<(Text, F64)> = [
 
 // Reads a length such as "1,500 km" or "2×10⁻⁵ fm", in meters.
 fn read_length(label: Str) -> F64 {
-  var plain = label.replace(",", "").replace("×10", "e").replace("⁻", "-")
-  for digit, raised in "⁰¹²³⁴⁵⁶⁷⁸⁹".char_list() { plain = plain.replace("{raised}", "{digit}") }
+  plain = as_typed(label)
   (amount, symbol) = plain.cut(' ')
   unit = unit_meters.first_where(pair => symbol == pair.0) else panic("it's a unit")
   (amount.to_float() else panic("it's a number")) * unit.1

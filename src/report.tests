@@ -1,5 +1,5 @@
 import ./exhibit { Object }
-import ./samples { Sketch, Sketches, exhibit_of, object, plain_sketch, sketch_of }
+import ./samples { Sketch, Sketches, as_typed, exhibit_of, object, plain_sketch, sketch_of }
 import ./screening { brisk }
 
 // This compares digits and exponents, so that no rounding comes into it.
@@ -39,13 +39,6 @@ fn gap_row(smaller: Str, larger: Str, max_ratio: MaxRatio = 10.0) -> Text {
 test "a gap's numbers aren't rounded so far that they mislead" {
   expect gap_row("1.04 m", "103 m") == "Thing  Thing   ×99   10.3 m"
   expect gap_row("10 m", "103 m") == "Thing  Thing   ×10.3  32 m"
-}
-
-// Turns a printed number, such as 1,500 or 2×10⁻⁵, into one that a curator can type.
-fn as_typed(printed: Str) -> Text {
-  var typed = printed.replace(",", "").replace("×10", "e").replace("⁻", "-")
-  for digit, raised in "⁰¹²³⁴⁵⁶⁷⁸⁹".char_list() { typed = typed.replace("{raised}", "{digit}") }
-  typed
 }
 
 type Digits = Int where 100 <= it <= 999

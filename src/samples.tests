@@ -100,3 +100,10 @@ pub fn sketch_of(name: Str, sketches: [Sketch]) -> Sketch {
 }
 
 pub fn Sketch.meters(self) -> F64 { F64.from_decimal(@digit, @exponent + (@outlier else 0)) }
+
+// Turns a printed number, such as 1,500 or 2×10⁻⁵, into one that a curator can type.
+pub fn as_typed(printed: Str) -> Text {
+  var typed = printed.replace(",", "").replace("×10", "e").replace("⁻", "-")
+  for digit, raised in "⁰¹²³⁴⁵⁶⁷⁸⁹".char_list() { typed = typed.replace("{raised}", "{digit}") }
+  typed
+}

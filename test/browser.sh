@@ -1,6 +1,6 @@
 #!/bin/sh
-# Saves the ocean example, and has Chromium look at its frames and work its player.
-# The checks are in browser.js.
+# Saves the ocean example and an exhibit in several languages, and has Chromium look at their frames
+# and work the player. The checks are in browser.js.
 set -eu
 
 browser=$(command -v chromium || command -v chromium-browser || command -v google-chrome) || {

@@ -1,25 +1,12 @@
 # Notes
 
 ## Open questions
-- **What is an object's size, if it's far wider than it's deep?** The curator says which side was
-  measured, as in `10.9 km deep`, and that number decides the order and the gaps, since it's the one
-  that visitors read. So an object can be wider than the one that follows it, and a neighbor can be
-  too small to see where there's no gap. The plan names such a neighbor, and the film is still made.
 - **How small may an object be during its own caption?** Two pixels, on a screen 1,280 wide. After a
   hair that's "80 µm wide" and drawn 100 times as long, a 0.3 mm mite is 13 pixels long, and at 600
   times it's a ringed speck, with no warning. A higher limit would refuse more exhibits.
 - **Does a stray point count as part of an outline?** Yes, if it's drawn, as `M30 2h0` is. It shows
   as a dot and widens the measured box, so the rest comes out smaller, with no warning. Ignoring such
   points would also lose dots that are meant, such as eyes.
-- **How long does a caption take to read?** One second to find it, and then 15 characters a second,
-  counting the object's name and size. The curator can change the 15.
-- **When does a gap need another object?** When an object is more than 10 times the size of the one
-  before it. The curator can change the 10. A gap is listed, and doesn't stop the film.
-- **May the camera rush to meet a running time?** No. Its moves keep their pace, so a running time
-  has to cover them as well as the captions.
-- **Should text be guaranteed to fit?** It's fitted by estimated widths, and the viewer picks the
-  font. A whole line of emoji, or of a wide letter such as æ, runs off the screen. To rule that out,
-  the program would need a font of its own.
 
 ## Rules that must always hold
 1. Objects on screen together are in true proportion, to each other and to the ruler.
@@ -32,6 +19,14 @@
 7. Every gap that needs another object is listed.
 
 ## Other rules
+- The stated size, as in `10.9 km deep`, decides the order and the gaps, however long the outline's
+  other side is. So an object can be wider than the one that follows it.
+- Reading takes one second, plus 15 characters a second, counting the object's name and size. The
+  curator can change the 15.
+- A gap is where an object is more than 10 times the size of the one before it. The curator can
+  change the 10. A gap is listed, and doesn't stop the film.
+- The camera never rushes, so a running time has to cover its moves as well as the captions.
+- Text is fitted by estimated widths, with the limit that README.md gives.
 - Objects of the same size keep the curator's order. Two can't have the same name, in any case.
 - An object is never enlarged to be seen. A speck gets a dashed ring, and a neighbor of under 2
   pixels, on a screen 1,280 wide, is labeled "too small to see".

@@ -16,6 +16,15 @@ fn with_tool(scene: fn()) {
   scenarios.run(main, autostart: false, files: [("sea.json", sea)], scene)
 }
 
+// Each object is a name, a size and an outline.
+fn write_exhibit(path: Str, objects: [(Str, Str, Str)]) {
+  entries = objects.map(((name, size, outline)) => {
+    "\{\"name\": \"{name}\", \"size\": \"{size}\", \"outline\": \"{outline}\"}"
+  })
+
+  write_file(path, "\{\"objects\": [{entries.join(", ")}]}")
+}
+
 fn saved_frame(number: Int) -> Frame {
   Frame.read(read_file("film/frame-{number.zero_pad(6)}.svg") else panic("it's saved"))
 }
@@ -96,6 +105,45 @@ test "a missing or mistaken exhibit is reported" with scenarios {
     problem = "\"objects[0]\": line 2: captoin isn't allowed here. Did you mean caption?"
     expect run_command("typo.json")
       == CommandResult { exit_code: 2, stderr: "krill: typo.json: {problem}\n" }
+  })
+}
+
+test "an outline with a stray point is refused" with scenarios {
+  (outline, position) = each(
+    ("M0 0 H10 V4 H0 Z M30 2h0", "30, 2"),
+    ("M5 -0.06c0,0,0,0,0,0Z M0 0 H10 V4 H0 Z", "5, -0.06"),
+  )
+  command = each("fry.json", "fry.json --out film")
+  with_tool(() => {
+    write_exhibit("fry.json", [
+      ("Krill", "6 cm long", "M0 0 H10 V3 H0 Z"),
+      ("Anchovy", "15 cm long", outline),
+    ])
+    stderr = "krill: fry.json: Anchovy: the outline has a stray point at {position}. "
+      + "Remove it, or draw it as a small circle\n"
+    expect run_command(command) == CommandResult { exit_code: 2, stderr }
+    expect read_file("film/frame-000001.svg") is none
+  })
+}
+
+test "eyes, moves that draw nothing and an outline of dots alone are accepted" with scenarios {
+  stdout = """
+    Object   Size        Caption at   For  Frames
+    Krill    6 cm long         0.0s  2.0s  1-47
+    Anchovy  15 cm long        4.0s  2.2s  95-146
+    Swarm    1 m across        8.3s  2.0s  198-245
+    Running time: 10.3s, in 245 frames at 24 a second.
+
+    No gaps: no object is more than 10 times the size of the one before it.
+
+    """
+  with_tool(() => {
+    write_exhibit("fry.json", [
+      ("Krill", "6 cm long", "M0 0 H10 V3 H0 Z"),
+      ("Anchovy", "15 cm long", "M0 0 H10 V4 H0 Z M3 2h0 M10.06 2h0 M30 2z M30 2"),
+      ("Swarm", "1 m across", "M0 0h0 M10 1h0 M4 5h0"),
+    ])
+    expect run_command("fry.json") == CommandResult { stdout }
   })
 }
 

@@ -55,3 +55,74 @@ test "a mistake names its object" {
     Entry { ..entry("Cod", "1 m"), color: colors.parse("#ffffff00") },
   ]) fails ExhibitError { message: "Cod: a color can't be transparent" }
 }
+
+// A drawing's numbers are whole, and are all written with one exponent. So the tests' arithmetic is
+// exact, while the program's has to cope with rounding.
+type Exponent = Int where -10 <= it <= 3
+type Hundredth = Int where 1 <= it <= 300
+
+// Where a drawing's body lies along one axis.
+data Span { start: i16, hundredth: Hundredth }
+
+type Distance = inside | at_the_limit | just_beyond | far(u8)
+
+data Offset { distance: Distance, is_before: Bool }
+
+fn Offset.is_stray(self) -> Bool { @distance is :just_beyond | :far(_) }
+
+fn Span.at(self, offset: Offset) -> Int {
+  outward = match offset.distance {
+    :inside => -@hundredth
+    :at_the_limit => @hundredth
+    :just_beyond => @hundredth + 1
+    :far(times) => @hundredth * (Int(times) + 2)
+  }
+
+  if offset.is_before { @start - outward } else { @start + 100 * @hundredth + outward }
+}
+
+// The ways to draw a dot. HERE stands for its position.
+table Stroke     | commands: Str {
+  flat           | "h0"
+  closed         | "v0z"
+  repeated       | "l0 0 0 0h0"
+  line           | "L HERE"
+  cubic          | "c0 0 0 0 0 0s0 0 0 0"
+  quadratic      | "q0 0 0 0t0 0"
+  absolute_curve | "Q HERE HERE S HERE HERE Z"
+}
+
+data Dot { x: Offset, y: Offset, stroke: Stroke, is_relative: Bool }
+
+test "an outline is refused for its first stray dot, and for no other" (
+  across: Span,
+  down: Span,
+  dots: List<Dot>,
+  exponent: Exponent,
+) {
+  // The body has two parts, and neither fills its box.
+  var pen = (Int(across.start), Int(down.start))
+  corner = pair(pen, exponent)
+  var path = "M{pair((pen.0 + 100 * across.hundredth, pen.1), exponent)} L{corner}"
+    + "M{pair((pen.0, pen.1 + 100 * down.hundredth), exponent)} L{corner}"
+  for dot in dots {
+    here = (across.at(dot.x), down.at(dot.y))
+    step = (here.0 - pen.0, here.1 - pen.1)
+    path.add(if dot.is_relative { "m{pair(step, exponent)}" } else { "M{pair(here, exponent)}" })
+    path.add(dot.stroke.commands.replace("HERE", pair(here, exponent)))
+    pen = here
+  }
+
+  var message = ""
+  _ = parse_entries([entry("Cod", "1 m", path)]) catch e { message = e.message }
+  if dots.first_where(dot => dot.x.is_stray() or dot.y.is_stray()) is some(stray) {
+    position = pair((across.at(stray.x), down.at(stray.y)), exponent)
+    expect message.starts_with("Cod: the outline has a stray point at {position}. ")
+  } else {
+    expect message == ""
+  }
+}
+
+fn pair(point: (Int, Int), exponent: Exponent) -> Text {
+  "{F64.from_decimal(point.0, exponent)}, {F64.from_decimal(point.1, exponent)}"
+}

@@ -4,9 +4,6 @@
 - **How small may an object be during its own caption?** Two pixels, on a screen 1,280 wide. After a
   hair that's "80 µm wide" and drawn 100 times as long, a 0.3 mm mite is 13 pixels long, and at 600
   times it's a ringed speck, with no warning. A higher limit would refuse more exhibits.
-- **Does a stray point count as part of an outline?** Yes, if it's drawn, as `M30 2h0` is. It shows
-  as a dot and widens the measured box, so the rest comes out smaller, with no warning. Ignoring such
-  points would also lose dots that are meant, such as eyes.
 
 ## Rules that must always hold
 1. Objects on screen together are in true proportion, to each other and to the ruler.
@@ -17,6 +14,7 @@
    is too small to see. No two overlap.
 6. The zoom is continuous: the camera never cuts, and never zooms back in.
 7. Every gap that needs another object is listed.
+8. A stray point never gets into a film.
 
 ## Other rules
 - The stated size, as in `10.9 km deep`, decides the order and the gaps, however long the outline's
@@ -34,6 +32,8 @@
   after an outline that's hundreds of times longer than the side that was measured.
 - Sizes go from 1e-50 m to 1e50 m, and can't have a comma. An outline stays within 1e9 of its
   origin, and is at least 1e-9 wide and high. These keep the arithmetic finite.
+- In finding stray points, a distance under 1e-14 of an outline's coordinates is taken for rounding.
+  An arc that ends where it starts draws nothing, so it isn't a dot.
 - A color can't be transparent.
 - A caption of more than two lines is shown as several pages, each for its own reading time. A name
   or a title that's too long for its line is set smaller.

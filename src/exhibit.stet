@@ -3,7 +3,7 @@ import colors { Color }
 import json { Json }
 import scan
 import unicode
-import ./outline { Outline, OutlineError }
+import ./outline { Outline, OutlineError, StrayPoint }
 import ./real_size { RealSize }
 
 pub data Object { name: Text, caption: Text, size: RealSize, outline: Outline, color: Color? }
@@ -57,6 +57,10 @@ fn Entry.to_object(self, name: Str) -> Object {
   outline = Outline.parse(@outline) catch e {
     fail match e {
       OutlineError(problem) => mistake(name, problem.message)
+      StrayPoint(stray) => {
+        problem = "the outline has a stray point at {stray.position.x}, {stray.position.y}"
+        mistake(name, "{problem}. Remove it, or draw it as a small circle")
+      }
       scan.ParseError(problem) =>
         mistake(name, "{problem.message} at character {problem.offset + 1} of the outline")
     }

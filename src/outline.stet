@@ -1,5 +1,7 @@
 // An object's drawing, measured and redrawn at a standard size.
+import ./bounds { Bounds, least_side }
 import ./curves { Curve, Point }
+import ./dots
 import ./path_data { Subpath }
 
 // The length of every outline's longest side, once it's redrawn.
@@ -18,6 +20,9 @@ pub table OutlineError | message: Str {
   flat                 | "an outline has to be at least 1e-9 wide and high"
   out_of_range         | "an outline has to stay within 1e9 of the origin"
 }
+
+// The position is in the curator's coordinates.
+pub data StrayPoint { position: Point }
 
 pub fn Outline.parse(text: Str) -> Outline {
   subpaths = path_data.parse(text)
@@ -38,17 +43,13 @@ pub fn Outline.parse(text: Str) -> Outline {
 fn bounding_box(subpaths: [Subpath]) -> (Point, Point) {
   if not subpaths.all(subpath => subpath.all(is_in_range)) { fail OutlineError.out_of_range }
 
-  points = subpaths.flat_map(subpath => subpath.flat_map(curve => curve.extremes()))
-  var low = points.first() else fail OutlineError.flat
-  var high = low
-  for point in points {
-    low = low.min(point)
-    high = high.max(point)
-  }
+  parts = subpaths.map(subpath => Bounds.of_curves(subpath))
+  if dots.first_stray(parts) is some(position) { fail StrayPoint { position } }
 
-  extent = high - low
-  if min(extent.x, extent.y) < 1e-9 { fail OutlineError.flat }
-  (low, extent)
+  whole = Bounds.around(parts) else fail OutlineError.flat
+  extent = whole.extent()
+  if min(extent.x, extent.y) < least_side { fail OutlineError.flat }
+  (whole.low, extent)
 }
 
 fn is_in_range(curve: Curve) -> Bool {

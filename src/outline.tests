@@ -38,3 +38,37 @@ test "an outline that can't be measured is refused" {
 test "a control point so far away that measuring would overflow is refused" {
   expect Outline.parse("M0 0 C1e200 0 1 1 1 1") fails OutlineError.out_of_range
 }
+
+test "a stray point is found however it's drawn, and whatever it's beside" {
+  (text, x, y) = each(
+    ("M0 0h10v4z M3 2h0 M-7 1h0 M30 2h0", -7.0, 1.0),
+    ("M0 0h10v4z M30 2 30 2", 30.0, 2.0),
+    ("M0 0h10v4z M30 2z h0", 30.0, 2.0),
+    ("M0 0h10v4z M30 2a1 1 0 1 1 0 0h0", 30.0, 2.0),
+    ("M0 0h10v4z M0.1 9 m0.2 0 H0.3", 0.3, 9.0),
+    ("M100.1 100.2h10.3v4.1 m-110.4-104.3 L0 0", 0.0, 0.0),
+    ("M0 0h10 M5 0.001h0", 5.0, 0.001),
+    ("M0 0h10 M30 0h0", 30.0, 0.0),
+    ("M0 0h1e-9v1e-9z M1e9 0h0", 1e9, 0.0),
+  )
+  var found: Point? = none
+  _ = Outline.parse(text) catch StrayPoint(stray) { found = stray.position }
+  expect found?.x == x and found?.y == y
+}
+
+test "a dot that isn't stray is drawn and measured" {
+  outline = Outline.parse("M0 0h9950v4000z M3000 2000h0 M10000 4040h0")
+  expect (outline.width, outline.height) == (10_000.0, 4040.0)
+  expect outline.closed_paths.ends_with("M3000 2000L3000 2000M10000 4040L10000 4040")
+  expect Outline.parse("M0 0h0 M10 1h0").closed_paths == "M0 0L0 0M10000 1000L10000 1000"
+}
+
+test "a mark with any length counts as part of the object" {
+  mark = each("h1e-12", "v1v-1", "q0 1 0 0", "a0.1 0.1 0 0 0 -0.2 0a0.1 0.1 0 0 0 0.2 0")
+  expect Outline.parse("M0 0h10v4z M40 2{mark} M30 2h0").height.is_near(1000.0, 1e-6)
+}
+
+test "a part that draws nothing isn't a stray point" {
+  nothing = each("M30 2", "M30 2z", "M30 2a1 1 0 1 1 0 0")
+  expect Outline.parse("M0 0h10v4z {nothing}") == Outline.parse("M0 0h10v4z")
+}

@@ -206,6 +206,56 @@ test "each object is seen beside its neighbor, or the curator is told" (sketches
   })
 }
 
+test "an object that's a speck during its own caption is listed" with scenarios {
+  stdout = """
+    Object     Size          Caption at   For  Frames
+    Trench     10.9 km deep        0.0s  2.3s  1-53
+    Manhattan  21 km long          3.6s  2.3s  87-141
+    Running time: 5.9s, in 141 frames at 24 a second.
+
+    No gaps: no object is more than 10 times the size of the one before it.
+
+    Manhattan is only a speck during its own caption, after Trench.
+
+    """
+  with_tool(() => {
+    write_exhibit("trench.json", [
+      ("Trench", "10.9 km deep", "M0 0 L1275 10.9 L2550 0 Z"),
+      ("Manhattan", "21 km long", "M0 0 H21 V3 H0 Z"),
+    ])
+    expect run_command("trench.json") == CommandResult { stdout }
+  })
+}
+
+test "specks are listed last, straight after the neighbors that can't be seen" with scenarios {
+  stdout = """
+    Object   Size        Caption at   For  Frames
+    Cell     8 µm              0.0s  1.6s  1-37
+    Hair     80 µm wide        4.5s  2.0s  108-154
+    Egg      0.12 mm           7.7s  1.7s  184-223
+    Mite     0.3 mm           10.5s  1.7s  253-292
+    Rotifer  0.31 mm          13.4s  2.0s  322-368
+    Running time: 15.4s, in 368 frames at 24 a second.
+
+    No gaps: no object is more than 10 times the size of the one before it.
+
+    Cell is too small to see beside Hair.
+    Egg is only a speck during its own caption, after Hair.
+    Mite is only a speck during its own caption, after Hair.
+
+    """
+  with_tool(() => {
+    write_exhibit("hair.json", [
+      ("Cell", "8 um", "M0 0 H10 V10 H0 Z"),
+      ("Hair", "80 um wide", "M0 0 H1 V80 H0 Z"),
+      ("Egg", "0.12 mm", "M0 0 H10 V10 H0 Z"),
+      ("Mite", "0.3 mm", "M0 0 H10 V6 H0 Z"),
+      ("Rotifer", "0.31 mm", "M0 0 H10 V4 H0 Z"),
+    ])
+    expect run_command("hair.json") == CommandResult { stdout }
+  })
+}
+
 test "an exhibit may begin with a byte-order mark" with scenarios {
   with_tool(() => {
     write_file("marked.json", "\u{feff}{sea}")

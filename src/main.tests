@@ -1,7 +1,7 @@
 // These tests run the real main on a simulated machine.
 import html
 import server/scenarios { CommandResult, check_concurrent, read_file, run_command, write_file }
-import ./samples { Sketches, file_of }
+import ./samples { Sketch, Sketches, file_of, plain_sketch }
 import ./screening { Frame }
 
 const sea = """
@@ -254,6 +254,42 @@ test "specks are listed last, straight after the neighbors that can't be seen" w
     ])
     expect run_command("hair.json") == CommandResult { stdout }
   })
+}
+
+fn expect_specks_are_listed(sketches: Sketches) {
+  write_file("things.json", file_of(sketches))
+  result = run_command("things.json --fps 1 --reading-speed 1000 --out film")
+  if result.exit_code == 2 and result.stderr.contains("it would be too small to see") { return }
+
+  expect result.exit_code == 0
+  rows = result.stdout.lines()
+  for row in rows[1..=sketches.size] {
+    name = row.cut_text("  ").0
+    is_listed = rows.any(each => each.starts_with("{name} is only a speck during its own caption"))
+    (first, last) = frame_range(row)
+    for number in first..=last {
+      seen = saved_frame(number).object(name) else panic("an object is drawn during its caption")
+      pixels = max(seen.box.width(), seen.box.height())
+
+      // The camera drifts back by up to 6% during a caption.
+      expect if is_listed { pixels < 16.0 * 1.06 } else { pixels >= 16.0 }
+    }
+  }
+}
+
+type HairLength = Int where 15 <= it <= 165
+type Few = List<Sketch> where it.size <= 4
+
+test "each object is 16 pixels long throughout its caption, or the curator is told" (
+  hair_length: HairLength,
+  others: Few,
+) with scenarios {
+  set_time_limit(120s)
+
+  // Few exhibits would have a speck by chance. After this hair, the mite is 2 to 23 pixels long.
+  mite = Sketch { ..plain_sketch, exponent: -1 }
+  hair = Sketch { ..mite, direction: :wide, width: 1, height: hair_length }
+  with_tool(() => expect_specks_are_listed([hair, mite] + others))
 }
 
 test "an exhibit may begin with a byte-order mark" with scenarios {

@@ -1,9 +1,7 @@
 # Notes
 
 ## Open questions
-- **How small may an object be during its own caption?** Two pixels, on a screen 1,280 wide. After a
-  hair that's "80 µm wide" and drawn 100 times as long, a 0.3 mm mite is 13 pixels long, and at 600
-  times it's a ringed speck, with no warning. A higher limit would refuse more exhibits.
+None.
 
 ## Rules that must always hold
 1. Objects on screen together are in true proportion, to each other and to the ruler.
@@ -15,6 +13,7 @@
 6. The zoom is continuous: the camera never cuts, and never zooms back in.
 7. Every gap that needs another object is listed.
 8. A stray point never gets into a film.
+9. Every object is at least 16 pixels long throughout its caption's reading time, or I'm told.
 
 ## Other rules
 - The stated size, as in `10.9 km deep`, decides the order and the gaps, however long the outline's

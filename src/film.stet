@@ -25,6 +25,12 @@ pub spec fn length(scene: Scene) -> Int {
   scene.approach_frames + scene.readings.sum(reading => reading.frames)
 }
 
+// The object's longest side is under this many of the screen's 1,280 pixels as its caption ends.
+spec fn ends_shorter_than(scene: Scene, pixels: F64) -> Bool {
+  (place, view) = (scene.stop.place, scene.stop.departure)
+  max(place.width, place.height) / view.width * 1280.0 < pixels
+}
+
 pub type Film {
   pub readonly title: Text,
   pub readonly pace: Pace,
@@ -74,11 +80,36 @@ pub fn Film.check_nothing_is_dwarfed(self) {
 
   dwarfed = @scenes.find_where(scene => scene.stop.place.is_too_small_to_see(scene.stop.departure))
     else return
-  longest = @scenes[..dwarfed].max_by(scene => scene.stop.place.longest_side())
-    else panic("the first object fills the screen")
+  longest = @scenes[@longest_so_far()[dwarfed - 1]]  // The first object fills the screen.
   problem = "it would be too small to see after {longest.object.name}"
   advice = "Crop that outline, or give the size of its longest side"
   fail ExhibitError { message: "{@scenes[dwarfed].object.name}: {problem}. {advice}" }
+}
+
+// Returns the positions of the scenes whose object is a speck by the time that its caption ends.
+pub fn Film.specks(self) -> List<Size> {
+  claim every at, scene in @scenes { result.has(at) == ends_shorter_than(scene, 16.0) }
+
+  var specks = List<Size>()
+  for at, scene in @scenes {
+    if scene.stop.place.is_speck(scene.stop.departure) { specks.push(at) }
+  }
+
+  specks
+}
+
+// For each scene, returns the position of the drawing with the longest real side up to there, or of
+// the first in a tie. The sides come from different sizes and outlines, so a tie allows for
+// rounding.
+pub fn Film.longest_so_far(self) -> List<Size> {
+  sides = @scenes.map(scene => scene.stop.place.longest_side())
+  var positions = List<Size>(), longest = 0
+  for at, side in sides {
+    if side > sides[longest] * 1.000_000_001 { longest = at }
+    positions.push(longest)
+  }
+
+  positions
 }
 
 pub fn Film.frames(self) -> Int {

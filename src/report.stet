@@ -72,15 +72,31 @@ fn fewest_digits(is_enough: fn(Int) -> Bool) -> Int {
 
 // The gaps don't tell of all these, since an outline can be far longer than its measured side.
 // There's a blank line before them, if there are any.
-pub fn unseen_neighbors(film: Film) -> Text {
+pub fn warnings(film: Film) -> Text {
   var lines = ""
-  for at in 1..film.scenes.size {
-    (neighbor, scene) = (film.scenes[at - 1], film.scenes[at])
-    if neighbor.stop.place.is_too_small_to_see(scene.stop.departure) {
-      line = "{neighbor.object.name} is too small to see beside {scene.object.name}."
-      lines.add("{printf.replace_control_chars(line)}\n")
-    }
+  for line in unseen_neighbors(film) + specks(film) {
+    lines.add("{printf.replace_control_chars(line)}\n")
   }
 
   if lines.is_empty() { "" } else { "\n{lines}" }
+}
+
+fn unseen_neighbors(film: Film) -> List<Text> {
+  var lines = List<Text>()
+  for at in 1..film.scenes.size {
+    (neighbor, scene) = (film.scenes[at - 1], film.scenes[at])
+    if neighbor.stop.place.is_too_small_to_see(scene.stop.departure) {
+      lines.push("{neighbor.object.name} is too small to see beside {scene.object.name}.")
+    }
+  }
+
+  lines
+}
+
+fn specks(film: Film) -> List<Text> {
+  longest_so_far = film.longest_so_far()
+  film.specks().map(at => {
+    (speck, longest) = (film.scenes[at], film.scenes[longest_so_far[at - 1]])
+    "{speck.object.name} is only a speck during its own caption, after {longest.object.name}."
+  })
 }

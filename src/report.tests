@@ -68,7 +68,49 @@ test "adding objects of the printed sizes closes a gap, whose printed jump is ov
 test "a name can't send commands to the terminal" {
   exhibit = Exhibit.new("", [Object { ..object("1 m"), name: "\u{1b}[2J" }, object("1 km")])
   film = Film.shortest(exhibit, brisk)
-  for printed in [running_order(film), gap_list(exhibit, 10.0), unseen_neighbors(film)] {
+  for printed in [running_order(film), gap_list(exhibit, 10.0), warnings(film)] {
     expect printed.contains("\u{fffd}[2J") and not printed.contains("\u{1b}")
   }
+}
+
+test "a speck's line can't send commands to the terminal" {
+  objects =
+    [object("1 m wide", 1, 100), object("1 m")].map(each => Object { ..each, name: "\u{1b}" })
+  expect warnings_for(objects)
+    == "\n\u{fffd} is only a speck during its own caption, after \u{fffd}.\n"
+}
+
+fn warnings_for(objects: [Object]) -> Text {
+  warnings(Film.shortest(Exhibit.new("", objects), brisk))
+}
+
+// The width and the length are in micrometers.
+fn hair(name: Str, width: Int, length: Int) -> Object {
+  Object { ..object("{width} um wide", width, length), name }
+}
+
+test "a speck comes after the longest of the earlier drawings" {
+  objects = [
+    hair("Short", 70, 7000),
+    hair("Long", 80, 9000),
+    hair("Latest", 90, 8000),
+    hair("Egg", 100, 100),
+    hair("Longer", 110, 9001),
+    hair("Mite", 300, 200),
+  ]
+  expect warnings_for(objects) == """
+
+    Egg is only a speck during its own caption, after Long.
+    Mite is only a speck during its own caption, after Longer.
+
+    """
+}
+
+test "of two drawings that are equally long, a speck comes after the first" {
+  objects = [
+    hair("First", each(70..80), 7000),
+    hair("Second", each(80..90), 7000),
+    object("0.1 mm"),
+  ]
+  expect warnings_for(objects) == "\nThing is only a speck during its own caption, after First.\n"
 }

@@ -349,6 +349,24 @@ test "a new film replaces the old one's frames, and nothing else" with scenarios
   })
 }
 
+test "an exhibit that's named like the player is planned, but not saved" with scenarios {
+  stderr = "krill: film/play-frames.html: saving replaces or removes files of that name, "
+    + "so rename the exhibit\n"
+  stdout = """
+    Object  Size       Caption at   For  Frames
+    Krill   6 cm long        0.0s  2.0s  1-47
+    Running time: 2.0s, in 47 frames at 24 a second.
+
+    No gaps: no object is more than 10 times the size of the one before it.
+
+    """
+  with_tool(() => {
+    write_exhibit("film/play-frames.html", [("Krill", "6 cm long", "M0 0 H10 V3 H0 Z")])
+    expect run_command("film/play-frames.html --out film") == CommandResult { exit_code: 2, stderr }
+    expect run_command("film/play-frames.html") == CommandResult { stdout }
+  })
+}
+
 test "a folder that can't be made is reported" with scenarios {
   with_tool(() => {
     expect run_command("sea.json --out sea.json").exit_code == 3

@@ -1,6 +1,8 @@
 // These tests run the real main on a simulated machine.
 import html
-import server/scenarios { CommandResult, check_concurrent, read_file, run_command, write_file }
+import server/scenarios {
+  CommandResult, check_concurrent, main_host, read_file, run_command, write_file,
+}
 import ./samples { Sketch, Sketches, file_of, plain_sketch }
 import ./screening { Frame }
 
@@ -364,6 +366,50 @@ test "an exhibit that's named like the player is planned, but not saved" with sc
     write_exhibit("film/play-frames.html", [("Krill", "6 cm long", "M0 0 H10 V3 H0 Z")])
     expect run_command("film/play-frames.html --out film") == CommandResult { exit_code: 2, stderr }
     expect run_command("film/play-frames.html") == CommandResult { stdout }
+  })
+}
+
+fn files_on_disk() -> Map<Text, List<u8>> { main_host().edit_disk(disk => copy disk.files) }
+
+// Saves a film from an exhibit of this name, in the film's folder and in others.
+fn expect_exhibit_survives(name: Str, is_refused: Bool) {
+  for path in ["film/{name}", "some/other/{name}", "{name}"] {
+    write_exhibit(path, [("Krill", "6 cm", "M0 0h4v1z")])
+    written = read_file(path)
+    result = run_command("{path} --fps 1 --out film")
+    expect read_file(path) == written
+    expect result.exit_code == if is_refused { 2 } else { 0 }
+    expect result.stderr.contains("rename the exhibit") == is_refused
+  }
+}
+
+test "an exhibit survives under the name of any file that saving writes" with scenarios {
+  with_tool(() => {
+    expect run_command("sea.json --fps 1 --out film").exit_code == 0
+    saved = files_on_disk().keys().filter(path => path.starts_with("film/"))
+    expect saved.size > 1
+    for path in saved {
+      expect_exhibit_survives(path.trim_prefix("film/"), is_refused: true)
+    }
+  })
+}
+
+type FrameNumber = Int where it >= 1
+
+test "an exhibit survives under the name of any earlier frame" (number: FrameNumber)
+    with scenarios {
+  with_tool(() => expect_exhibit_survives("frame-{number.zero_pad(6)}.svg", is_refused: true))
+}
+
+test "an exhibit whose name is only like a saved file's is accepted" with scenarios {
+  name = each("frame-1.svg", "frame-000000.svg", "frame-000001.svg.json", "my-play-frames.html")
+  with_tool(() => expect_exhibit_survives(name, is_refused: false))
+}
+
+test "the name of the exhibit's folder doesn't matter" with scenarios {
+  with_tool(() => {
+    write_file("play-frames.html/sea.json", sea)
+    expect run_command("play-frames.html/sea.json --fps 1 --out film").exit_code == 0
   })
 }
 

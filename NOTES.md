@@ -1,7 +1,10 @@
 # Notes
 
 ## Open questions
-None.
+- **Should an exhibit be refused if it's a saved file under another name?** Only the name that was
+  typed is checked, letter for letter. So saving still destroys an exhibit that's reached by a link
+  to play-frames.html in the `--out` folder, or that's named Play-Frames.html there, on a disk that
+  ignores case.
 
 ## Rules that must always hold
 1. Objects on screen together are in true proportion, to each other and to the ruler.

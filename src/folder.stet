@@ -1,12 +1,23 @@
 // Saves a film as a folder of numbered frames, with a page that plays them.
 import io
 import markup
+import ./exhibit { ExhibitError }
 import ./film { Film }
 import ./picture
 import ./shots
 
 const player_name = "play-frames.html"
 const player_script: Html = embed "player.html"
+
+// Refuses an exhibit that saving could destroy. This goes by the name alone, whatever the folder.
+pub fn check_exhibit_name(path: Str) {
+  name = path.cut_last('/').1 else path
+  if name == player_name or is_frame_name(name) {
+    fail ExhibitError {
+      message: "saving replaces or removes files of that name, so rename the exhibit",
+    }
+  }
+}
 
 // An earlier film's frames are removed first, so that even a run that's cut short can't leave a mix
 // of two films, and the player is saved last. All can be made again, so nothing is synced.

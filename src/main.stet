@@ -41,6 +41,10 @@ fn run(options: Options) {
   claim before report.running_order(film) { is_as_asked(film, options) }
   claim before gaps.find(_, max_ratio) { max_ratio == options.gap }
 
+  if options.out is not none {
+    folder.check_exhibit_name(options.exhibit.setting().path_text())
+  }
+
   exhibit = Exhibit.parse(io.read(options.exhibit.path()))
   pace = Pace { frame_rate: options.fps, reading_speed: options.reading_speed }
   var film = Film.shortest(exhibit, pace)

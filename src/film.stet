@@ -45,6 +45,10 @@ pub type Film {
   claim every scene in @scenes { layout.drifts_outward(scene.stop) }
   claim every i in 1..@scenes.size { layout.follows(@scenes[i].stop, @scenes[i - 1].stop) }
 
+pub spec fn has_dwarfed_object(film: Film) -> Bool {
+  any scene in film.scenes { ends_shorter_than(scene, 2.0) }
+}
+
 pub data TooShort { shortest: Duration }
 
 // Plans the shortest film in which every caption can be read.
@@ -76,7 +80,7 @@ fn readings(object: Object, pace: Pace) -> List<Reading> {
 // A hair that's measured by its width can be drawn so long that the camera pulls back far beyond
 // the objects that follow it.
 pub fn Film.check_nothing_is_dwarfed(self) {
-  claim fails == @scenes.any(scene => scene.stop.place.is_too_small_to_see(scene.stop.departure))
+  claim fails == has_dwarfed_object(self)
 
   dwarfed = @scenes.find_where(scene => scene.stop.place.is_too_small_to_see(scene.stop.departure))
     else return

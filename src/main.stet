@@ -3,7 +3,7 @@ import cli
 import io
 import system
 import ./exhibit { Exhibit, ExhibitError }
-import ./film { Film, TooShort, length }
+import ./film { Film, TooShort, has_dwarfed_object, length }
 import ./folder
 import ./gaps { MaxRatio }
 import ./pace { Pace, PerSecond }
@@ -40,6 +40,10 @@ fn run(options: Options) {
   claim before folder.save(film, _) { is_as_asked(film, options) }
   claim before report.running_order(film) { is_as_asked(film, options) }
   claim before gaps.find(_, max_ratio) { max_ratio == options.gap }
+
+  // No film is saved or printed if an object would be under 2 pixels as its caption ends.
+  claim before folder.save(film, _) { not has_dwarfed_object(film) }
+  claim before report.running_order(film) { not has_dwarfed_object(film) }
 
   if options.out is not none {
     folder.check_exhibit_name(options.exhibit.setting().path_text())

@@ -166,6 +166,20 @@ test "an object that would be too small to see during its caption is refused" wi
   })
 }
 
+test "a film with an object that's too small to see isn't saved" with scenarios {
+  options = each("--out film", "--out film --time 20s")
+  with_tool(() => {
+    write_exhibit("hair.json", [
+      ("Hair", "80 um wide", "M0 0 H1 V700 H0 Z"),
+      ("Mite", "0.3 mm", "M0 0 H10 V6 H0 Z"),
+    ])
+    stderr = "krill: hair.json: Mite: it would be too small to see after Hair. "
+      + "Crop that outline, or give the size of its longest side\n"
+    expect run_command("hair.json {options}") == CommandResult { exit_code: 2, stderr }
+    expect read_file("film/frame-000001.svg") is none
+  })
+}
+
 test "a neighbor that can't be seen is listed, even if the sizes are close" with scenarios {
   with_tool(() => {
     write_file(

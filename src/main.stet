@@ -66,6 +66,10 @@ fn report_error(exit_code: u8, message: Str) -> u8 {
 }
 
 fn main() -> u8 {
+  // A run that's refused changes no file.
+  claim if result is 1 | 2 { folder.save never called }
+  claim never uses files except [files.read, folder.save]
+
   options = cli.read<Options>("krill") catch e { return cli.report(e) }
   run(options) catch failure {
     return match failure {

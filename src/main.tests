@@ -427,6 +427,33 @@ test "the name of the exhibit's folder doesn't matter" with scenarios {
   })
 }
 
+test "a run that's refused changes no file" with scenarios {
+  (arguments, exit_code) = each(
+    ("sea.json --time 1s", 1),
+    ("sea.json --gap 1", 2),
+    ("stray.json", 2),
+    ("hair.json", 2),
+    ("frame-000001.svg", 2),
+  )
+  with_tool(() => {
+    write_exhibit("stray.json", [("Cod", "1 m", "M0 0h10v4z M30 2h0")])
+    write_exhibit("hair.json", [
+      ("Hair", "80 um wide", "M0 0h1v700z"),
+      ("Mite", "0.3 mm", "M0 0h2v1z"),
+    ])
+    write_file("frame-000001.svg", sea)
+    expect run_command("sea.json --fps 1 --out film").exit_code == 0
+
+    before = files_on_disk()
+    for out in ["film", "new"] {
+      expect run_command("{arguments} --out {out}").exit_code == exit_code
+    }
+
+    expect files_on_disk() == before
+    expect not main_host().edit_disk(disk => disk.is_folder("new"))
+  })
+}
+
 test "a folder that can't be made is reported" with scenarios {
   with_tool(() => {
     expect run_command("sea.json --out sea.json").exit_code == 3

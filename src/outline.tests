@@ -1,3 +1,5 @@
+import vectors { vec2 }
+
 test "an outline is moved to the origin, and redrawn at the standard size" {
   expect Outline.parse("M100 50 h20 v-5 z M100 45 h10") == Outline {
     width: 10_000.0,
@@ -39,6 +41,12 @@ test "a control point so far away that measuring would overflow is refused" {
   expect Outline.parse("M0 0 C1e200 0 1 1 1 1") fails OutlineError.out_of_range
 }
 
+fn stray_point_in(text: Str) -> Point? {
+  var found: Point? = none
+  _ = Outline.parse(text) catch StrayPoint(stray) { found = stray.position }
+  found
+}
+
 test "a stray point is found however it's drawn, and whatever it's beside" {
   (text, x, y) = each(
     ("M0 0h10v4z M3 2h0 M-7 1h0 M30 2h0", -7.0, 1.0),
@@ -51,9 +59,13 @@ test "a stray point is found however it's drawn, and whatever it's beside" {
     ("M0 0h10 M30 0h0", 30.0, 0.0),
     ("M0 0h1e-9v1e-9z M1e9 0h0", 1e9, 0.0),
   )
-  var found: Point? = none
-  _ = Outline.parse(text) catch StrayPoint(stray) { found = stray.position }
-  expect found?.x == x and found?.y == y
+  expect stray_point_in(text) == vec2(x, y)
+}
+
+test "a stray point is found after any number of relative steps" {
+  (count, step) = (each(10, 500, 5000, 50_000), each("l0.1 0.1", "m0.1 0v0.1"))
+  text = "M0 0{step.repeat(count)} m9000 0 H{9000 + count / 10}"
+  expect stray_point_in(text) == vec2(F64(9000 + count / 10), F64(count / 10))
 }
 
 test "a dot that isn't stray is drawn and measured" {

@@ -34,8 +34,9 @@
   after an outline that's hundreds of times longer than the side that was measured.
 - Sizes go from 1e-50 m to 1e50 m, and can't have a comma. An outline stays within 1e9 of its
   origin, and is at least 1e-9 wide and high. These keep the arithmetic finite.
-- In finding stray points, a distance under 1e-14 of an outline's coordinates is taken for rounding.
-  An arc that ends where it starts draws nothing, so it isn't a dot.
+- In finding stray points, a distance under 1e-14 of an outline's coordinates is taken for rounding,
+  with about 2e-16 more for each of its moves and curves.
+- An arc that ends where it starts draws nothing, so it isn't a dot.
 - A color can't be transparent.
 - A caption of more than two lines is shown as several pages, each for its own reading time. A name
   or a title that's too long for its line is set smaller.

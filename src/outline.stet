@@ -44,7 +44,8 @@ fn bounding_box(subpaths: [Subpath]) -> (Point, Point) {
   if not subpaths.all(subpath => subpath.all(is_in_range)) { fail OutlineError.out_of_range }
 
   parts = subpaths.map(subpath => Bounds.of_curves(subpath))
-  if dots.first_stray(parts) is some(position) { fail StrayPoint { position } }
+  steps = subpaths.sum(subpath => 1 + subpath.size)
+  if dots.first_stray(parts, steps) is some(position) { fail StrayPoint { position } }
 
   whole = Bounds.around(parts) else fail OutlineError.flat
   extent = whole.extent()

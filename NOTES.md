@@ -1,10 +1,7 @@
 # Notes
 
 ## Open questions
-- **Should an exhibit be refused if it's a saved file under another name?** Only the name that was
-  typed is checked, letter for letter. So saving still destroys an exhibit that's reached by a link
-  to play-frames.html in the `--out` folder, or that's named Play-Frames.html there, on a disk that
-  ignores case.
+None.
 
 ## Rules that must always hold
 1. Objects on screen together are in true proportion, to each other and to the ruler.
@@ -17,6 +14,13 @@
 7. Every gap that needs another object is listed.
 8. A stray point never gets into a film.
 9. Every object is at least 16 pixels long throughout its caption's reading time, or I'm told.
+10. A comparison is true: its numbers follow from the stated sizes, and its copies are in true
+    proportion and span exactly the measured side.
+11. Every comparison stays up for its reading time, or the running time is refused.
+12. An exhibit without comparisons gives the same plan and frames as it did before there were any.
+
+An object's comparisons count as its caption in every rule. Copies don't count as objects for order
+or overlap.
 
 ## Other rules
 - The stated size, as in `10.9 km deep`, decides the order and the gaps, however long the outline's
@@ -49,3 +53,15 @@
   the limit, and for the suggested sizes to close the gap.
 - The ruler changes to a larger unit once it's long enough to show two of them.
 - Two runs that save to one folder take turns. One that's cut short leaves no play-frames.html.
+- Only the exhibit's typed name is checked against the files that are saved, letter for letter. So
+  saving can destroy an exhibit that's reached by a link to play-frames.html in the `--out` folder,
+  or that's named Play-Frames.html there, on a disk that ignores case.
+- A comparison's numbers come from the sizes as they're shown, which keep about 16 digits. Two sizes
+  that agree that far are the same size, so neither is smaller.
+- The unit of `{size}` is chosen before rounding, as a gap's is, so 999 m is written as 1,000 m.
+- A row of copies starts at the object's left end, or at the floor. A quarter turn is clockwise.
+- If an outline's box is square and its longest side was measured, that side is its width.
+- A row that just touches the neighbor's box, the screen's edge or the limit of 360 pixels has room,
+  and a copy of just 2 pixels is drawn. A millionth of a pixel is allowed for rounding.
+- Copies are drawn behind the object, and fade out with their words. While a level row is taller
+  than its object, the line that marks the measured side moves above the row, along with the size.

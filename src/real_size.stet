@@ -1,5 +1,5 @@
 // An object's real size, as the curator writes it: "6 cm", "1.1 m tall" or "10.9 km deep".
-import ./units { Unit }
+import ./units { Length, Unit }
 
 // This is far wider than nature's range, and narrow enough that the camera's sums can't overflow.
 pub type Meters = F64 where 1e-50 <= it <= 1e50
@@ -17,7 +17,8 @@ pub table Direction | side: Side {
   deep              | :height
 }
 
-pub data RealSize { meters: Meters, side: Side, label: Text }
+// `stated` and `direction` are as the curator wrote them, and the rest follows from those.
+pub data RealSize { stated: Length, direction: Direction?, meters: Meters, side: Side, label: Text }
 
 pub table SizeError | message: Str {
   malformed         | "expected a number and a unit, such as 6 cm or 8849 m tall"
@@ -39,9 +40,13 @@ pub fn RealSize.parse(written: Str) -> RealSize {
   unit = Unit.from_symbol(symbol) else fail SizeError.unknown_unit
   meters = Meters.of(unit.to_meters(amount)) else fail SizeError.out_of_range
 
-  var label = "{units.number_text(amount)} {unit.symbol}"
-  if direction is some(word) { label.add(" {word.name}") }
-  RealSize { meters, side: direction?.side else :longest, label }
+  stated = Length { amount, unit }
+  side = direction?.side else :longest
+  RealSize { stated, direction, meters, side, label: label(stated, direction) }
+}
+
+pub fn label(length: Length, direction: Direction?) -> Text {
+  if direction is some(word) { "{length.text()} {word.name}" } else { length.text() }
 }
 
 fn unit_and_direction(text: Str) -> (Str, Direction?) {

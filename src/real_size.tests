@@ -1,9 +1,27 @@
 test "a size has a number, a unit and perhaps a direction" {
-  expect RealSize.parse("6 cm") == RealSize { meters: 0.06, side: :longest, label: "6 cm" }
-  expect RealSize.parse(" 0.8um wide ")
-    == RealSize { meters: 8e-7, side: :width, label: "0.8 µm wide" }
-  expect RealSize.parse("8.849e3\u{a0}m tall")
-    == RealSize { meters: 8849.0, side: :height, label: "8,849 m tall" }
+  expect RealSize.parse("6 cm") == RealSize {
+    stated: Length { amount: 6.0, unit: :centimeter },
+    direction: none,
+    meters: 0.06,
+    side: :longest,
+    label: "6 cm",
+  }
+
+  expect RealSize.parse(" 0.8um wide ") == RealSize {
+    stated: Length { amount: 0.8, unit: :micrometer },
+    direction: :wide,
+    meters: 8e-7,
+    side: :width,
+    label: "0.8 µm wide",
+  }
+
+  expect RealSize.parse("8.849e3\u{a0}m tall") == RealSize {
+    stated: Length { amount: 8849.0, unit: :meter },
+    direction: :tall,
+    meters: 8849.0,
+    side: :height,
+    label: "8,849 m tall",
+  }
 }
 
 test "the same length in two units is exactly equal" (count: u16) {

@@ -1,4 +1,5 @@
 // The units of length that curators write and the ruler shows.
+import ./fraction { Fraction }
 
 // A unit is `factor` times ten to the power `exponent`, in meters. The rows go from small to large.
 pub table Unit      | symbol: Str | plural: Str          | exponent: Int | factor: Int        | hint: Str {
@@ -32,15 +33,17 @@ pub fn Unit.to_meters(self, amount: F64) -> F64 {
   "{i128(digits) * @factor}e{exponent + @exponent}".to_float() else F64.infinity()
 }
 
+fn Unit.exact_meters(self) -> Fraction { Fraction.of_decimal(@factor, @exponent) }
+
 fn decimal_digits(number: F64) -> (Int, Int) {
   number.decimal_digits() else panic("lengths are finite")
 }
 
 // Writes a number that isn't negative as a visitor would expect it: 0.25, 8,849 or 3×10¹².
-pub fn number_text(number: F64) -> Text {
-  if number == 0.0 or 1e-4 <= number < 1e9 {
+pub fn number_text(number: F64, in_full_below: F64 = 1e9) -> Text {
+  if number == 0.0 or 1e-4 <= number < in_full_below {
     (whole, fraction) = number.without_exponent().cut('.')
-    grouped = (whole.to_int() else panic("it has at most nine digits")).with_commas()
+    grouped = (whole.to_int() else panic("it's below the limit")).with_commas()
     return if fraction is some(places) { "{grouped}.{places}" } else { grouped }
   }
 
@@ -75,6 +78,18 @@ pub fn Length.rough(meters: F64, significant: Int) -> Length {
   Length { amount: rounded(meters / unit.to_meters(1.0), significant), unit }
 }
 
+// The same for an exact length, where a float's error could tip the unit or the last digit.
+pub fn Length.rough_exactly(meters: Fraction, significant: Size) -> Length {
+  unit = Unit.all.last_where(unit => not meters.is_below(unit.exact_meters())) else :femtometer
+  Length { amount: meters.over(unit.exact_meters()).rounded(significant).to_float(), unit }
+}
+
 pub fn Length.meters(self) -> F64 { @unit.to_meters(@amount) }
+
+// This takes the amount as it's written in decimal.
+pub fn Length.exact_meters(self) -> Fraction {
+  (digits, exponent) = decimal_digits(@amount)
+  Fraction.of_decimal(digits, exponent).times(@unit.exact_meters())
+}
 
 pub fn Length.text(self) -> Text { "{number_text(@amount)} {@unit.symbol}" }

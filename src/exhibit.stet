@@ -5,8 +5,19 @@ import scan
 import unicode
 import ./outline { Outline, OutlineError, StrayPoint }
 import ./real_size { RealSize }
+import ./wording
 
-pub data Object { name: Text, caption: Text, size: RealSize, outline: Outline, color: Color? }
+pub data Object {
+  name: Text,
+  caption: Text,
+  size: RealSize,
+  outline: Outline,
+  color: Color?,
+  comparisons: List<Comparison> = [],
+}
+
+// `smaller` is the position of the other object in the exhibit, which is also its scene's.
+pub data Comparison { smaller: Size, words: Text }
 
 pub type Exhibit { pub readonly title: Text, pub readonly objects: List<Object> }
   claim @objects.size > 0
@@ -17,9 +28,24 @@ pub data ExhibitError { message: Text }
 
 // The file's contents, before they're checked.
 data Listing { title: Text = "", objects: List<Entry> }
-data Entry { name: Text, size: Text, outline: Text, caption: Text = "", color: Color? }
+
+data Entry {
+  name: Text,
+  size: Text,
+  outline: Text,
+  caption: Text = "",
+  color: Color?,
+  compare: List<ComparisonEntry> = [],
+}
+
+data ComparisonEntry { smaller: Text, model: Text?, text: Text = "" }
 
 Listing is Json
+
+ComparisonEntry is Json {
+  smaller as "with"
+  model as "as"
+}
 
 // Objects of the same size keep the curator's order.
 pub fn Exhibit.new(title: Str, objects: [Object]) -> Exhibit {
@@ -45,12 +71,72 @@ pub fn Exhibit.parse(source: [u8]) -> Exhibit {
       fail ExhibitError { message: "object {index + 1} has no name" }
     }
 
-    if not names.add(unicode.name_key(name)) { fail mistake(name, "it's listed twice") }
+    if not names.add(name_key(name)) { fail mistake(name, "it's listed twice") }
     objects.push(entry.to_object(name))
   }
 
-  Exhibit.new(single_spaced(listing.title), objects)
+  var exhibit = Exhibit.new(single_spaced(listing.title), objects)
+  exhibit.add_comparisons(listing.objects)
+  exhibit
 }
+
+// Comparisons refer to objects by position, so they can't be read until those are in order.
+fn Exhibit.add_comparisons(edit self, entries: [Entry]) {
+  var positions = Map<Text, Size>()
+  for at, object in @objects { positions[name_key(object.name)] = at }
+
+  for entry in entries {
+    at = positions.get(name_key(entry.name)) else panic("every entry became an object")
+    comparisons = entry.compare.map(listed => listed.to_comparison(at, @objects, positions))
+    @objects[at].comparisons = comparisons
+  }
+}
+
+fn ComparisonEntry.to_comparison(
+  self,
+  at: Size,
+  objects: [Object],
+  positions: Map<Text, Size>,
+) -> Comparison {
+  object = objects[at]
+  smaller = position_of(@smaller, object, positions)
+  if objects[smaller].size.meters >= object.size.meters {
+    fail mistake(object.name, "\"with\" names {objects[smaller].name}, which is not smaller")
+  }
+
+  var model: read Object? = none
+  if @model is some(name) {
+    position = position_of(name, object, positions)
+    if position > at {
+      fail mistake(
+        object.name,
+        "\"as\" names {objects[position].name}, which comes later in the film",
+      )
+    }
+
+    model = objects[position]
+  }
+
+  text = single_spaced(@text)
+  words = if text.is_empty() {
+    wording.usual(object, objects[smaller], model)
+  } else {
+    wording.filled_in(text, object, objects[smaller], model) catch e {
+      fail mistake(object.name, e.message)
+    }
+  }
+
+  Comparison { smaller, words }
+}
+
+fn position_of(name: Str, compared: Object, positions: Map<Text, Size>) -> Size {
+  positions.get(name_key(name)) else fail mistake(
+    compared.name,
+    "there's no object named \"{single_spaced(name)}\" for its comparison",
+  )
+}
+
+fn name_key(name: Str) -> Text { unicode.name_key(single_spaced(name)) }
 
 fn Entry.to_object(self, name: Str) -> Object {
   size = RealSize.parse(@size) catch e { fail mistake(name, e.message) }

@@ -56,6 +56,91 @@ test "a mistake names its object" {
   ]) fails ExhibitError { message: "Cod: a color can't be transparent" }
 }
 
+fn comparison(smaller: Str, model: Text? = none, text: Str = "") -> ComparisonEntry {
+  ComparisonEntry { smaller, model, text }
+}
+
+// Gives the diver some comparisons. The film has the krill, seal, diver, tuna and whale, in turn.
+fn diver_with(compare: [ComparisonEntry]) -> Object {
+  exhibit = parse_entries([
+    entry("Whale", "30 m"),
+    entry("Gray seal", "200 cm"),
+    Entry { ..entry("Diver", "2 m tall"), compare },
+    entry("Tuna", "2 m"),
+    entry("Krill", "5 cm"),
+  ])
+  exhibit.objects[2]
+}
+
+fn words_for(listed: ComparisonEntry) -> Text { diver_with([listed]).comparisons[0].words }
+
+test "comparisons keep the curator's order, and find their objects whatever the case or spacing" {
+  compare = [comparison("CAFE\u{301}  cod", " blue\u{a0}WHALE"), comparison("krill ")]
+  exhibit = parse_entries([
+    Entry { ..entry("Blue whale", "30 m long"), compare },
+    entry("Café cod", "1 m"),
+    entry("Krill", "6 cm"),
+  ])
+  expect exhibit.objects.map(object => object.comparisons.size) == [0, 0, 2]
+  expect exhibit.objects[2].comparisons.map(each => (Int(each.smaller), copy each.words)) == [
+    (1, "If Café cod were the size of Blue whale, this would be about 900 m long."),
+    (0, "About 500 times the size of Krill."),
+  ]
+}
+
+test "a comparison is refused for a name that no object has" {
+  expect diver_with([each(comparison("Kril"), comparison("Krill", "Kril"))]) fails ExhibitError {
+    message: `Diver: there's no object named "Kril" for its comparison`,
+  }
+}
+
+test "an object can only be compared with a smaller one" {
+  name = each("Gray seal", "Diver", "Tuna", "Whale")
+  expect diver_with([comparison(name.lower_ascii())]) fails ExhibitError {
+    message: "Diver: \"with\" names {name}, which is not smaller",
+  }
+}
+
+test "a comparison can scale to any object that doesn't come later" {
+  expect words_for(comparison("Krill", "Krill", "\{size}")) == "2 m tall"
+  expect words_for(comparison("Krill", each("Gray seal", "Diver"), "\{size}")) == "80 m tall"
+
+  later = each("Tuna", "Whale")
+  expect diver_with([comparison("Krill", later)]) fails ExhibitError {
+    message: "Diver: \"as\" names {later}, which comes later in the film",
+  }
+}
+
+test "the curator's text is filled in, unless it's blank" {
+  expect words_for(comparison("Krill", text: each("", " \n\u{a0}")))
+    == "About 40 times the size of Krill."
+  expect words_for(comparison("Krill", text: " Far\n larger. ")) == "Far larger."
+  expect words_for(comparison("Krill", "Diver", "\{times}, \{size}; \{times}, \{size}"))
+    == "40, 80 m tall; 40, 80 m tall"
+}
+
+test "any other braces in a text are refused" {
+  text = each(`{`, `}`, `{}`, `{Times}`, `{ times }`, `{{times}}`, `{times`, `{si{times}ze}`)
+  expect diver_with([comparison("Krill", "Diver", text)]) fails ExhibitError {
+    message: `Diver: a comparison's text can only have braces in {times} and {size}`,
+  }
+
+  expect diver_with([comparison("Krill", text: `{size}`)]) fails ExhibitError {
+    message: `Diver: a comparison needs "as" to fill in the braces of {size}`,
+  }
+}
+
+test "braces in names and captions stay plain text" {
+  compare = [comparison(`{size}`), comparison(`{size}`, `{times}`)]
+  larger = Entry { ..entry(`{times}`, "3 m"), caption: `{times} {`, compare }
+  object = parse_entries([entry(`{size}`, "1 m"), larger]).objects[1]
+  expect object.caption == `{times} {`
+  expect object.comparisons.map(each => copy each.words) == [
+    `About 3 times the size of {size}.`,
+    `If {size} were the size of {times}, this would be about 9 m.`,
+  ]
+}
+
 // A drawing's numbers are whole, and are all written with one exponent. So the tests' arithmetic is
 // exact, while the program's has to cope with rounding.
 type Exponent = Int where -10 <= it <= 3

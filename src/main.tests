@@ -468,6 +468,52 @@ test "two runs into one folder act as if one ran after the other" with scenarios
   })
 }
 
+// The outline is a rectangle. `more` is any other fields, in JSON.
+fn entry(name: Str, size: Str, width: Int, height: Int, more: Str = "") -> Text {
+  outline = "M0 0 L{width} 0 L{width} {height} L0 {height} Z"
+  fields = "\"name\": \"{name}\", \"size\": \"{size}\", \"outline\": \"{outline}\""
+  if more.is_empty() { "\{{fields}}" } else { "\{{fields}, {more}}" }
+}
+
+fn run_on(entries: [Text], options: Str = "") -> CommandResult {
+  write_file("e.json", "\{\"objects\": [{entries.join(", ")}]}")
+  run_command("e.json {options}")
+}
+
+test "a comparison with an object of the same size is refused" with scenarios {
+  entries = [
+    entry("Cod", "70 cm", 10, 3),
+    entry("Salmon", "0.7 m", 10, 3, `"compare": [{"with": "Cod"}]`),
+  ]
+  stderr = "krill: e.json: Salmon: \"with\" names Cod, which is not smaller\n"
+  with_tool(() => {
+    expect run_on(entries) == CommandResult { exit_code: 2, stderr }
+  })
+}
+
+test "a mistake in a comparison is refused, and nothing is saved" with scenarios {
+  (comparison, problem) = each(
+    (
+      `{"with": "Orca", "text": "It would be {size}."}`,
+      "Whale: a comparison needs \"as\" to fill in the braces",
+    ),
+    (`{"with": "Orc"}`, `Whale: there's no object named "Orc"`),
+    (`{"with": "Orca", "as": "Ship"}`, `Whale: "as" names Ship, which comes later`),
+    (`{"with": "Orca", "txet": "Big."}`, "txet isn't allowed here"),
+    (`{"as": "Orca"}`, "objects[1].compare[0]"),
+  )
+  entries = [
+    entry("Orca", "8 m long", 10, 5),
+    entry("Whale", "30 m long", 30, 6, "\"compare\": [{comparison}]"),
+    entry("Ship", "90 m long", 30, 6),
+  ]
+  with_tool(() => {
+    result = run_on(entries, "--out film")
+    expect result.exit_code == 2 and result.stdout == "" and result.stderr.contains(problem)
+    expect read_file("film/frame-000001.svg") is none
+  })
+}
+
 const ocean: [u8] = embed "../examples/ocean.json"
 
 test "the ocean example has two gaps" with scenarios {

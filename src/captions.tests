@@ -1,3 +1,4 @@
+import ./exhibit { Comparison }
 import ./samples { object }
 
 test "the name and size are read along with the caption" {
@@ -12,6 +13,17 @@ test "a long caption goes on to more pages, with its words whole" {
   found = pages(object("6 cm", caption: caption))
   expect found.map(page => page.lines.size) == [2, 2, 2, 2, 2]
   expect found.flat_map(page => page.lines).join(" ") == caption
+}
+
+test "each comparison starts a new page, after the caption's or the name's" {
+  (caption, lines) = each<(Str, List<Text>)>(("", []), ("It swims.", ["It swims."]))
+  long = List.filled(30, "plankton").join(" ")
+  comparisons = [long, "Big."].map(words => Comparison { smaller: 0, words })
+  found = pages(Object { ..object("6 cm", caption: caption), comparisons })
+  expect found.map(page => page.comparison) == [none, 0, 0, 1]
+  expect found[0] == Page { lines, characters: 9 + caption.size }
+  expect (found[1].lines + found[2].lines).join(" ") == long
+  expect found[3] == Page { lines: ["Big."], characters: 4, comparison: 1 }
 }
 
 type Piece = word | space | long_word | chinese

@@ -1,4 +1,4 @@
-import ./samples { Sketches, exhibit_of, object }
+import ./samples { Sketch, Sketches, exhibit_of, object }
 
 const usual = Pace { frame_rate: 10, reading_speed: 10 }
 
@@ -13,6 +13,17 @@ test "spare time goes to the captions, in proportion to their reading times" {
   expect film.stretch_to(each(9.49s, 0s, -1s)) fails TooShort { shortest: 9.5s }
   film.stretch_to(12.5s)
   expect timings(film) == [(0, 30), (35, 60)]
+}
+
+test "comparisons move no object, and none of the camera's stops" (sketches: Sketches) {
+  plain = sketches.map(sketch => Sketch { ..sketch, comparisons: [] })
+  (before, after) =
+    (Film.shortest(exhibit_of(plain), usual), Film.shortest(exhibit_of(sketches), usual))
+  for at, scene in before.scenes {
+    expect after.scenes[at].stop == scene.stop
+    expect after.scenes[at].approach_frames == scene.approach_frames
+    expect after.scenes[at].readings[..scene.readings.size] == scene.readings
+  }
 }
 
 test "the time that a refusal names is accepted" (sketches: Sketches, pace: Pace) {

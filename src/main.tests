@@ -514,6 +514,21 @@ test "a mistake in a comparison is refused, and nothing is saved" with scenarios
   })
 }
 
+fn orca_and_whale() -> List<Text> {
+  more = `"caption": "The largest animal.", "compare": [{"with": "Orca"}]`
+  [entry("Orca", "8 m long", 10, 5), entry("Whale", "30 m long", 30, 6, more)]
+}
+
+test "a running time with no room to read a comparison is refused" with scenarios {
+  stderr = "krill: the running time is too short: this exhibit needs 10.2s\n"
+  with_tool(() => {
+    expect run_on(orca_and_whale(), "--fps 10 --time 10.1s --out film")
+      == CommandResult { exit_code: 1, stderr }
+    expect read_file("film/frame-000001.svg") is none
+    expect run_on(orca_and_whale(), "--fps 10 --time 10.2s").exit_code == 0
+  })
+}
+
 const ocean: [u8] = embed "../examples/ocean.json"
 
 test "the ocean example has two gaps" with scenarios {

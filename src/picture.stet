@@ -107,10 +107,11 @@ fn draw_outline(
 
 fn draw_caption(film: Film, caption: Caption, view: View) -> Html {
   scene = film.scenes[caption.scene]
+  page = scene.readings[caption.page].page
   var lines = List<Html>()
-  for row, line in scene.readings[caption.page].page.lines {
+  for row, line in page.lines {
     lines.push("""
-      <text x="{margin}" y="{108 + 31 * row}" font-size="{captions.font_size}">{directed(line, scene.object.caption)}</text>
+      <text x="{margin}" y="{108 + 31 * row}" font-size="{captions.font_size}">{directed(line, page.paragraph(scene.object))}</text>
       """)
   }
 

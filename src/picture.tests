@@ -1,6 +1,6 @@
 // These tests measure what a viewer would show, and compare it with what the curator wrote.
 import html
-import ./exhibit { Exhibit }
+import ./exhibit { Comparison, Exhibit }
 import ./real_size { Direction }
 import ./samples { Shape, Sketch, Sketches, as_typed, exhibit_of, object, plain_sketch, sketch_of }
 import ./screening { Frame, Seen, Spare, brisk, frames_of }
@@ -148,7 +148,7 @@ fn caption_lines(frame: Frame) -> List<Mark> {
   frame.part("/caption").filter(mark => mark.kind == :text and mark.style.font_size == 24.0)
 }
 
-test "every word of a caption is drawn, for long enough to read its page" (
+test "every word of a caption and its comparisons is drawn, for long enough to read its page" (
   sketches: Sketches,
   spare: Spare?,
 ) {
@@ -159,11 +159,28 @@ test "every word of a caption is drawn, for long enough to read its page" (
       .filter(frame => frame.headline == thing.name)
       .map(frame => caption_lines(frame).map(line => line.text).join(" "))
     pages = Set.of(drawn).keys()
-    expect pages.join(" ") == thing.caption
+    listed = sketch_of(thing.name, sketches).listed_comparisons(sketches)
+    expect pages.join(" ") == ([copy thing.caption] + listed.map(each => copy each.text)).join(" ")
+    for at in 0..listed.size { expect pages[1..].any(page => page.starts_with("c{at}w0")) }
     for page in pages {
       expect F64(drawn.count(each => each == page)) / 3.0 >= 1.0 + F64(page.size) / 200.0
     }
   }
+}
+
+test "a comparison reads in its own direction, whichever way the caption does" {
+  (caption, words, drawn) = each<(Str, Str, List<Text>)>(
+    ("Big.", "גדול.", ["Big.", "\u{2067}גדול.\u{2069}"]),
+    ("גדול.", "Big.", ["\u{2067}גדול.\u{2069}", "Big."]),
+  )
+  larger = Object {
+    ..object("2 m", caption: caption),
+    comparisons: [Comparison { smaller: 0, words }],
+  }
+
+  frames = frames_of(Exhibit.new("", [object("1 m"), larger]))
+  expect Set.of(frames.flat_map(frame => caption_lines(frame).map(line => line.text))).keys()
+    == drawn
 }
 
 test "an object's smaller neighbor is beside it, or ringed if it's a speck" (

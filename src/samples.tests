@@ -53,13 +53,18 @@ pub data Sketch {
   width: Edge,
   height: Edge,
   words: Words,
+  comparisons: Comparisons,
 }
+
+// `choice` picks one of the smaller objects. If there's none, the comparison is left out.
+pub data Compared { choice: u8, words: Words }
 
 pub type Digit = Int where 1 <= it <= 9
 pub type Exponent = Int where -1 <= it <= 1
 pub type Outlier = Int where -48 <= it <= 48
 pub type Edge = Int where 1 <= it <= 1000
 pub type Words = Int where 0 <= it <= 80
+pub type Comparisons = List<Compared> where it.size <= 2
 pub type Sketches = List<Sketch> where 1 <= it.size <= 8
 
 pub const plain_sketch = Sketch {
@@ -71,14 +76,31 @@ pub const plain_sketch = Sketch {
   width: 5,
   height: 3,
   words: 0,
+  comparisons: [],
 }
 
 pub fn exhibit_of(sketches: Sketches) -> Exhibit { Exhibit.parse(file_of(sketches)) }
 
 data Listing { title: Text, objects: List<Entry> }
-data Entry { name: Text, size: Text, outline: Text, caption: Text }
+data Entry { name: Text, size: Text, outline: Text, caption: Text, compare: List<Listed> }
+pub data Listed { smaller: Text, text: Text }
 
 Listing is json.Json
+Listed is json.Json { smaller as "with" }
+
+// No two pages of an object's caption and comparisons have the same words.
+pub fn Sketch.listed_comparisons(self, sketches: [Sketch]) -> List<Listed> {
+  var smaller = List<Text>()
+  for index, other in sketches {
+    if other.meters() < @meters() { smaller.push("Thing {index}") }
+  }
+
+  if smaller.is_empty() { return [] }
+  List.filled_by(@comparisons.size, at => Listed {
+    smaller: smaller[@comparisons[at].choice % smaller.size],
+    text: List.filled_by(1 + @comparisons[at].words, word => "c{at}w{word}").join(" "),
+  })
+}
 
 // Writes the sketches out as a curator would.
 pub fn file_of(sketches: Sketches) -> Text {
@@ -89,6 +111,7 @@ pub fn file_of(sketches: Sketches) -> Text {
       size: "{sketch.digit}e{sketch.exponent + (sketch.outlier else 0)} m {sketch.direction.name}",
       outline: sketch.shape.path(F64(sketch.width), F64(sketch.height)),
       caption: List.filled_by(sketch.words, word => "w{word}").join(" "),
+      compare: sketch.listed_comparisons(sketches),
     }
   })
 

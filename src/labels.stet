@@ -11,12 +11,7 @@ import ./writing { isolated }
 pub fn dimension(object: Object, place: Place, view: View, color: Color) -> Html {
   (width, height) = (view.pixels(place.width).round_to(2), view.pixels(place.height).round_to(2))
   (left, top) = (view.screen_x(place.left), floor - height)
-  is_upright = match object.size.side {
-    :width => false
-    :height => true
-    :longest => place.height > place.width
-  }
-
+  is_upright = place.is_measured_upright(object.size.side)
   path = if is_upright {
     "M{(left + width + 11.0).round_to(2)} {floor}h10m-5 0v{-height}m-5 0h10"
   } else {

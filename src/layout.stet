@@ -4,6 +4,7 @@
 // position is never much larger than the objects there, and floats stay precise at every scale.
 import ./camera { View }
 import ./exhibit { Object }
+import ./real_size { Side }
 
 // The box that an object fills, in meters. It stands on the floor.
 pub data Place { left: F64, width: F64, height: F64 }
@@ -13,6 +14,15 @@ pub fn Place.right(self) -> F64 { @left + @width }
 pub fn Place.middle(self) -> F64 { @left + @width / 2.0 }
 
 pub fn Place.longest_side(self) -> F64 { max(@width, @height) }
+
+// Whether the side that was measured is the height.
+pub fn Place.is_measured_upright(self, side: Side) -> Bool {
+  match side {
+    :width => false
+    :height => true
+    :longest => @height > @width
+  }
+}
 
 pub fn Place.is_too_small_to_see(self, view: View) -> Bool { view.pixels(@longest_side()) < 2.0 }
 

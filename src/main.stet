@@ -56,8 +56,9 @@ fn run(options: Options) {
   if options.time is some(time) { film.stretch_to(time) }
   if options.out is some(out) { folder.save(film, out.path()) }
 
-  plan =
-    "{report.running_order(film)}\n{report.gap_list(exhibit, options.gap)}" + report.warnings(film)
+  plan = "{report.running_order(film)}\n{report.gap_list(exhibit, options.gap)}"
+    + report.comparison_list(film)
+    + report.warnings(film)
   io.with_stdout(print => print(plan))
 }
 

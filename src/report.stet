@@ -1,6 +1,7 @@
 // What the command prints for the curator.
 import printf
 import unicode
+import ./copies { Copies }
 import ./exhibit { Exhibit }
 import ./film { Film }
 import ./gaps { MaxRatio }
@@ -68,6 +69,31 @@ fn fewest_digits(is_enough: fn(Int) -> Bool) -> Int {
   var count = 2
   while count < 17 and not is_enough(count) { count += 1 }
   count
+}
+
+// There's a blank line before this, if there are any comparisons.
+pub fn comparison_list(film: Film) -> Text {
+  var lines = "", elapsed = 0
+  for at, scene in film.scenes {
+    elapsed += scene.approach_frames
+    for readings in scene.readings.chunks_by(reading => reading.page.comparison) {
+      start = elapsed
+      elapsed += readings.sum(reading => reading.frames)
+      comparison = readings[0].page.comparison else continue
+      outcome = copies_text(copies.arrange(film.scenes, at, comparison))
+      words = scene.object.comparisons[comparison].words
+      line = "{scene.object.name}, frames {start + 1}-{elapsed}, {outcome}: {words}"
+      lines.add("{printf.replace_control_chars(line)}\n")
+    }
+  }
+
+  if lines.is_empty() { "" } else { "\nComparisons:\n{lines}" }
+}
+
+table copies_text(outcome: Copies) -> Str {
+  :drawn(_)  => "copies drawn"
+  :too_small => "copies too small"
+  :no_room   => "no room for copies"
 }
 
 // The gaps don't tell of all these, since an outline can be far longer than its measured side.

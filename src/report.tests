@@ -1,4 +1,4 @@
-import ./exhibit { Object }
+import ./exhibit { Comparison, Object }
 import ./samples { Sketch, Sketches, as_typed, exhibit_of, object, plain_sketch, sketch_of }
 import ./screening { brisk }
 
@@ -78,6 +78,13 @@ test "a speck's line can't send commands to the terminal" {
     [object("1 m wide", 1, 100), object("1 m")].map(each => Object { ..each, name: "\u{1b}" })
   expect warnings_for(objects)
     == "\n\u{fffd} is only a speck during its own caption, after \u{fffd}.\n"
+}
+
+test "a comparison's line can't send commands to the terminal" {
+  comparisons = [Comparison { smaller: 0, words: "\u{1b}[2J" }]
+  larger = Object { ..object("2 m"), name: "\u{1b}", comparisons }
+  expect comparison_list(Film.shortest(Exhibit.new("", [object("1 m"), larger]), brisk))
+    == "\nComparisons:\n\u{fffd}, frames 15-18, copies drawn: \u{fffd}[2J\n"
 }
 
 fn warnings_for(objects: [Object]) -> Text {

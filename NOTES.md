@@ -60,7 +60,7 @@ or overlap.
   that agree that far are the same size, so neither is smaller.
 - The unit of `{size}` is chosen before rounding, as a gap's is, so 999 m is written as 1,000 m.
 - A row of copies starts at the object's left end, or at the floor. A quarter turn is clockwise.
-- If an outline's box is square and its longest side was measured, that side is its width.
+- If an outline's box is square, its longest side is the one that its own dimension line marks.
 - A row that just touches the neighbor's box, the screen's edge or the limit of 360 pixels has room,
   and a copy of just 2 pixels is drawn. A millionth of a pixel is allowed for rounding.
 - Copies are drawn behind the object, and fade out with their words. While a level row is taller

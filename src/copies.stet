@@ -3,9 +3,10 @@ import ./camera { View }
 import ./film { Scene }
 import ./layout { Place }
 
-// The copies fill `place`, from its left end or else from the floor. `count` includes a last one
-// that's cut off. They're turned if their own measured side doesn't lie along the row.
-pub data Row { place: Place, is_upright: Bool, is_turned: Bool, count: Size }
+// Copies of the object in the scene at `original` fill `place`, from its left end or else from the
+// floor. `count` includes a last one that's cut off. They're turned if their own measured side
+// doesn't lie along the row.
+pub data Row { original: Size, place: Place, is_upright: Bool, is_turned: Bool, count: Size }
 
 pub type Copies = drawn(Row) | too_small | no_room
 
@@ -16,10 +17,11 @@ const allowance = 1e-6
 // `comparison` is a position among those of the object in `scenes[at]`.
 pub fn arrange(scenes: [Scene], at: Size, comparison: Size) -> Copies {
   scene = scenes[at]
-  smaller = scenes[scene.object.comparisons[comparison].smaller]
-  if scene.stop.departure.pixels(smaller.object.size.meters) < 2.0 - allowance { return :too_small }
+  original = scene.object.comparisons[comparison].smaller
+  length = scene.stop.departure.pixels(scenes[original].object.size.meters)
+  if length < 2.0 - allowance { return :too_small }
 
-  row = row_along(scene, smaller)
+  row = row_along(scenes, at, original)
   if has_room(row.place, scenes[at - 1].stop.place, scene.stop.arrival) {
     :drawn(row)
   } else {
@@ -27,11 +29,12 @@ pub fn arrange(scenes: [Scene], at: Size, comparison: Size) -> Copies {
   }
 }
 
-fn row_along(scene: Scene, smaller: Scene) -> Row {
-  (along, original) = (scene.stop.place, smaller.stop.place)
-  is_upright = along.is_measured_upright(scene.object.size.side)
-  is_copy_upright = original.is_measured_upright(smaller.object.size.side)
-  thickness = if is_copy_upright { original.width } else { original.height }
+fn row_along(scenes: [Scene], at: Size, original: Size) -> Row {
+  (size, along) = (scenes[at].object.size, scenes[at].stop.place)
+  (copy_size, copy_box) = (scenes[original].object.size, scenes[original].stop.place)
+  is_upright = along.is_measured_upright(size.side)
+  is_copy_upright = copy_box.is_measured_upright(copy_size.side)
+  thickness = if is_copy_upright { copy_box.width } else { copy_box.height }
   place = if is_upright {
     Place { left: along.middle() - thickness / 2.0, width: thickness, height: along.height }
   } else {
@@ -39,9 +42,9 @@ fn row_along(scene: Scene, smaller: Scene) -> Row {
   }
 
   // Rounding mustn't add a sliver to a whole number of copies.
-  times = scene.object.size.meters / smaller.object.size.meters * 0.999_999_999_999
+  times = size.meters / copy_size.meters * 0.999_999_999_999
   count = times.ceil().to_int() else panic("copies of 2 pixels or more fit on the screen")
-  Row { place, is_upright, is_turned: is_upright != is_copy_upright, count }
+  Row { original, place, is_upright, is_turned: is_upright != is_copy_upright, count }
 }
 
 // The neighbor is on the screen, and on the left. So a row that clears it clears that edge too.

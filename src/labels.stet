@@ -7,9 +7,11 @@ import ./exhibit { Object }
 import ./layout { Place }
 import ./writing { isolated }
 
-// Draws a dimension line along the side that was measured, with the size above the object.
-pub fn dimension(object: Object, place: Place, view: View, color: Color) -> Html {
-  (width, height) = (view.pixels(place.width).round_to(2), view.pixels(place.height).round_to(2))
+// Draws a dimension line along the side that was measured, with the size above the object, and
+// above any row of copies.
+pub fn dimension(object: Object, place: Place, row: Place?, view: View, color: Color) -> Html {
+  tallest = max(place.height, row?.height else place.height)
+  (width, height) = (view.pixels(place.width).round_to(2), view.pixels(tallest).round_to(2))
   (left, top) = (view.screen_x(place.left), floor - height)
   is_upright = place.is_measured_upright(object.size.side)
   path = if is_upright {

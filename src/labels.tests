@@ -52,7 +52,8 @@ test "every captioned object has its measured side marked" (sketches: Sketches) 
       :long | :across => sketch.height > sketch.width
     }
 
-    expect_dimension(frame, seen.box, thing.size.label, is_height)
+    top = min(seen.box.top, frame.row()?.top else seen.box.top)
+    expect_dimension(frame, Bounds { ..seen.box, top }, thing.size.label, is_height)
   }
 }
 

@@ -4,9 +4,11 @@ import markup
 import ./backdrop
 import ./camera { View, floor, margin, screen_height, screen_width }
 import ./captions
+import ./copies { Row }
 import ./exhibit { Object }
 import ./film { Film }
 import ./labels
+import ./layout { Place }
 import ./proportion
 import ./ruler
 import ./shots { Caption, Shot }
@@ -34,7 +36,12 @@ pub fn draw(film: Film, shot: Shot) -> Text {
 
   claim before ruler.draw(view) { identical(view, shot.view) }
 
+  // Copies go behind the objects, whose fill lets them show through.
   var objects = List<Html>()
+  if row_for(film, shot.caption) is some(row) {
+    objects.push(draw_row(film, row, shot.view, shot.caption.opacity))
+  }
+
   for scene in 0..=shot.scene {
     if is_on_screen(film, scene, shot.view) { objects.push(draw_object(film, scene, shot.view)) }
   }
@@ -82,9 +89,13 @@ fn draw_object(film: Film, scene: Size, view: View) -> Html {
   scale = view.pixels(place.width) / object.outline.width
   proof proportion.fitting_is_to_scale(object, place, view)
 
-  // The line thins as an object shrinks, or it would make a speck look larger than it is.
-  stroke = min(view.pixels(place.longest_side()) / 50.0, 1.6) / scale
+  stroke = line_width(place, view) / scale
   draw_outline(object, scale, x, y, stroke, ink_of(film, scene), color_of(film, scene))
+}
+
+// The line thins as an object shrinks, or it would make a speck look larger than it is.
+fn line_width(place: Place, view: View) -> F64 {
+  min(view.pixels(place.longest_side()) / 50.0, 1.6)
 }
 
 fn draw_outline(
@@ -99,9 +110,80 @@ fn draw_outline(
   """
     <g class="object" transform="translate({x.round_to(3)} {y.round_to(3)}) scale({scale})" stroke="{ink}" stroke-width="{stroke.round_to(2)}" stroke-linejoin="round" stroke-linecap="round">
     <title>{object.name}</title>
+    {draw_paths(object, fill)}
+    </g>
+    """
+}
+
+fn draw_paths(object: Object, fill: Color) -> Html {
+  """
     <path d="{object.outline.closed_paths}" fill="{fill}" fill-opacity="0.45"/>
     <path d="{object.outline.open_paths}" fill="none"/>
+    """
+}
+
+// A row is up for as long as its comparison's words are, and fades out with them.
+fn row_for(film: Film, caption: Caption) -> Row? {
+  comparison = try film.scenes[caption.scene].readings[caption.page].page.comparison
+  :drawn(row) = copies.arrange(film.scenes, caption.scene, comparison) else return none
+  if caption.opacity > 0.0 { row } else { none }
+}
+
+// The outline is written once, and each copy refers to it.
+fn draw_row(film: Film, row: Row, view: View, opacity: F64) -> Html {
+  object = film.scenes[row.original].object
+  place = film.scenes[row.original].stop.place
+  scale = view.pixels(place.width) / object.outline.width
+  proof proportion.fitting_is_to_scale(object, place, view)
+
+  stroke = line_width(place, view) / scale
+  (ink, fill) = (ink_of(film, row.original), color_of(film, row.original))
+  length = view.pixels(object.size.meters)
+  """
+    <defs>{define_copy(object, scale, row.is_turned, stroke, ink, fill)}</defs>
+    <clipPath id="row">{draw_cut(row, view)}</clipPath>
+    <g class="copies" clip-path="url(#row)" opacity="{opacity.round_to(3)}">{List.filled_by(row.count, index => draw_copy(row, index, length, view))}</g>
+    """
+}
+
+fn define_copy(
+  object: Object,
+  scale: F64,
+  is_turned: Bool,
+  stroke: F64,
+  ink: Color,
+  fill: Color,
+) -> Html {
+  """
+    <g id="copy" transform="rotate({if is_turned { 90 } else { 0 }}) scale({scale})" stroke="{ink}" stroke-width="{stroke.round_to(2)}" stroke-linejoin="round" stroke-linecap="round">
+    {draw_paths(object, fill)}
     </g>
+    """
+}
+
+// A row is cut off at its ends. Along its sides there's a pixel to spare, for the copies' lines.
+fn draw_cut(row: Row, view: View) -> Html {
+  (spare_x, spare_y) = if row.is_upright { (1.0, 0.0) } else { (0.0, 1.0) }
+  (width, height) = (view.pixels(row.place.width), view.pixels(row.place.height))
+  (x, y) = (view.screen_x(row.place.left) - spare_x, floor - height - spare_y)
+  """
+    <rect x="{x.round_to(3)}" y="{y.round_to(3)}" width="{(width + 2.0 * spare_x).round_to(3)}" height="{(height + 2.0 * spare_y).round_to(3)}"/>
+    """
+}
+
+// `length` is the pixels along a copy's measured side.
+fn draw_copy(row: Row, index: Size, length: F64, view: View) -> Html {
+  start = view.screen_x(row.place.left)
+  (left, top, width) = if row.is_upright {
+    (start, floor - F64(index + 1) * length, view.pixels(row.place.width))
+  } else {
+    (start + F64(index) * length, floor - view.pixels(row.place.height), length)
+  }
+
+  // A turn takes an outline's origin to the top right corner of its box.
+  x = if row.is_turned { left + width } else { left }
+  """
+    <use href="#copy" x="{x.round_to(3)}" y="{top.round_to(3)}"/>
     """
 }
 
@@ -121,14 +203,15 @@ fn draw_caption(film: Film, caption: Caption, view: View) -> Html {
     <g class="caption" opacity="{caption.opacity.round_to(3)}" fill="{bright}">
     <text x="{margin}" y="68" font-size="{font_size}" fill="{ink_of(film, caption.scene)}"><tspan class="name">{name}</tspan><tspan dx="0.8em" font-size="60%">{size}</tspan></text>
     {lines}
-    {draw_labels(film, caption.scene, view)}
+    {draw_labels(film, caption.scene, row_for(film, caption), view)}
     </g>
     """
 }
 
-fn draw_labels(film: Film, scene: Size, view: View) -> Html {
+fn draw_labels(film: Film, scene: Size, row: Row?, view: View) -> Html {
   current = film.scenes[scene]
-  var marks = labels.dimension(current.object, current.stop.place, view, ink_of(film, scene))
+  var marks =
+    labels.dimension(current.object, current.stop.place, row?.place, view, ink_of(film, scene))
   if scene > 0 {
     smaller = film.scenes[scene - 1]
     marks.add(labels.neighbor(smaller.object, smaller.stop.place, view, ink_of(film, scene - 1)))

@@ -1,8 +1,13 @@
 // These tests measure what a viewer would show, and compare it with what the curator wrote.
 import html
 import ./exhibit { Comparison, Exhibit }
+import ./outline { Outline }
 import ./real_size { Direction }
-import ./samples { Shape, Sketch, Sketches, as_typed, exhibit_of, object, plain_sketch, sketch_of }
+import ./report
+import ./samples {
+  Compared, Comparisons, Shape, Sketch, Sketches, as_typed, exhibit_of, object, plain_sketch,
+  sketch_of,
+}
 import ./screening { Frame, Seen, Spare, brisk, frames_of }
 import ./viewer { Bounds, Mark }
 
@@ -181,6 +186,155 @@ test "a comparison reads in its own direction, whichever way the caption does" {
   frames = frames_of(Exhibit.new("", [object("1 m"), larger]))
   expect Set.of(frames.flat_map(frame => caption_lines(frame).map(line => line.text))).keys()
     == drawn
+}
+
+fn is_measured_upright(sketch: Sketch) -> Bool {
+  match sketch.direction {
+    :long | :across => sketch.height > sketch.width
+    :wide => false
+    :tall | :high | :deep => true
+  }
+}
+
+// Rounding in an outline's curves can tip a square box either way.
+fn has_two_longest_sides(sketch: Sketch) -> Bool {
+  sketch.direction is :long | :across and sketch.width == sketch.height
+}
+
+fn expect_true_row(frame: Frame, seen: Seen, larger: Sketch, smaller: Sketch) {
+  row = frame.row() else panic("the copies are drawn")
+  all = frame.copies()
+  is_upright = if has_two_longest_sides(larger) {
+    all[1].box.top < all[0].box.top - 1.0
+  } else {
+    is_measured_upright(larger)
+  }
+
+  expect row.bottom.is_near(565.0, 0.01)
+  if is_upright {
+    expect row.top.is_near(seen.box.top, 0.01)
+    expect (row.left + row.right).is_near(seen.box.left + seen.box.right, 0.01)
+  } else {
+    expect row.left.is_near(seen.box.left, 0.01) and row.right.is_near(seen.box.right, 0.01)
+  }
+
+  length = pixels_per_meter(seen, larger) * smaller.meters()
+  shape = F64(smaller.width) / F64(smaller.height)
+  thickness = if is_measured_upright(smaller) { length * shape } else { length / shape }
+  expect F64(all.size - 1) < larger.meters() / smaller.meters() - 1e-9 <= F64(all.size)
+  for index, Seen { box, marks, .. } in all {
+    (start, along, across) = if is_upright {
+      (row.bottom - box.bottom, box.height(), box.width())
+    } else {
+      (box.left - row.left, box.width(), box.height())
+    }
+
+    expect start.is_near(F64(index) * length, 0.01)
+    expect (along / length).is_near(1.0, 1e-6) and (across / thickness).is_near(1.0, 1e-6)
+    expect across.is_near(if is_upright { row.width() } else { row.height() }, 0.01)
+    if not has_two_longest_sides(smaller) {
+      expect marks.all(mark => mark.style.is_turned == (is_upright != is_measured_upright(smaller)))
+    }
+  }
+}
+
+fn expect_row_is_clear(frame: Frame, neighbor: Str) {
+  row = frame.row() else return
+  expect 0.0 <= row.left and row.right <= 1280.01 and row.top >= 204.99
+  if frame.object(neighbor) is some(seen) { expect seen.box.right <= row.left + 0.01 }
+  for spans in frame.marks.filter(mark => mark.kind == :text).chunks_by(mark => mark.points[0]) {
+    expect not line_bounds(spans).overlaps(row)
+  }
+}
+
+// Returns how many frames had copies.
+fn expect_true_comparisons(sketches: Sketches, spare: Spare?) -> Int {
+  exhibit = exhibit_of(sketches)
+  frames = frames_of(exhibit, spare)
+  plan = report.comparison_list(Film.shortest(exhibit, brisk))
+  for at, thing in exhibit.objects {
+    sketch = sketch_of(thing.name, sketches)
+    for frame in frames.filter(each => each.headline == thing.name) {
+      line = caption_lines(frame).first()?.text else ""
+      listed = sketch.listed_comparisons(sketches)
+        .first_where(each => line.starts_with("c") and each.text.contains(line))
+      some(comparison) = listed else {
+        expect frame.copies().is_empty()
+        continue
+      }
+
+      is_promised = plan.lines().any(
+        row => row.starts_with("{thing.name},") and row.ends_with("copies drawn: {comparison.text}")
+      )
+      expect frame.copies().is_empty() == not is_promised
+      if is_promised {
+        seen = frame.object(thing.name) else panic("the copies don't hide it")
+        expect_true_row(frame, seen, sketch, sketch_of(comparison.smaller, sketches))
+        expect_row_is_clear(frame, exhibit.objects[at - 1].name)
+      }
+    }
+  }
+
+  frames.count(frame => frame.row() is not none)
+}
+
+test "the copies that the plan promises are in proportion, span the side and hide nothing" (
+  sketches: Sketches,
+  spare: Spare?,
+) {
+  _ = expect_true_comparisons(sketches, spare)
+}
+
+test "every shape makes a true row, whichever sides were measured" {
+  (shape, direction) = (each(Shape.all), each(Direction.long, :wide, :tall))
+  smaller = Sketch { ..plain_sketch, digit: 2, shape, direction }
+
+  // The row is thicker than two of these.
+  (width, height, side) =
+    each((5, 3, Direction.long), (40, 1, Direction.wide), (1, 6, Direction.tall))
+  comparisons: Comparisons = [Compared { choice: 0, words: 1 }]
+  larger = Sketch { ..plain_sketch, digit: 9, width, height, direction: side, comparisons }
+  expect expect_true_comparisons([smaller, larger], none) > 0
+}
+
+// The second object is compared with the first.
+fn pair_compared(smaller: Object, larger: Object) -> List<Object> {
+  [smaller, Object { ..larger, comparisons: [Comparison { smaller: 0, words: "Big." }] }]
+}
+
+test "copies look like their original, and fade out with their words" {
+  smaller = Object { ..object("8 m"), name: "Orca", color: each(none, some(colors.rgb(0, 0, 64))) }
+  exhibit = Exhibit.new("", pair_compared(smaller, object("30 m")) + [object("90 m")])
+  frames = frames_of(exhibit)
+  for frame in frames {
+    words = caption_lines(frame).first_where(line => line.text == "Big.")
+    expect frame.copies().size == if words is none { 0 } else { 4 }
+    for mark in frame.part("/copies") {
+      original = frame.object("Orca")?.marks[0] else panic("it's the neighbor")
+      expect mark.style.opacity == words?.style.opacity
+      expect (mark.style.fill, mark.style.stroke) == (original.style.fill, original.style.stroke)
+      expect mark.line_width() == original.line_width()
+    }
+  }
+
+  expect frames.any(frame => frame.part("/copies").any(mark => mark.style.opacity < 1.0))
+}
+
+test "hundreds of detailed copies don't even triple a frame's size" {
+  outline = Outline.parse("M0 0{"q1 3 2 0".repeat(1000)}v900z")
+  exhibit =
+    Exhibit.new("", pair_compared(Object { ..object("1 m"), outline }, object("400 m", 9, 1)))
+  film = Film.shortest(exhibit, brisk)
+  var last_page = "", first_page = ""
+  shots.each_shot(film, shot => {
+    if shot.caption.page == 0 {
+      first_page = draw(film, shot)
+    } else {
+      last_page = draw(film, shot)
+    }
+  })
+
+  expect last_page.count("<use ") == 400 and last_page.size < 3 * first_page.size
 }
 
 test "an object's smaller neighbor is beside it, or ringed if it's a speck" (

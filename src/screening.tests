@@ -9,6 +9,14 @@ import ./viewer { Bounds, Mark }
 // An object, and the box around all that can be seen of it.
 pub data Seen { name: Text, box: Bounds, marks: List<Mark> }
 
+fn Seen.of(marks: [Mark]) -> Seen {
+  Seen {
+    name: marks[0].style.title,
+    box: Bounds.around(marks.flat_map(mark => mark.points)),
+    marks,
+  }
+}
+
 // `headline` is the name above the caption, if that's fully shown.
 pub data Frame { marks: List<Mark>, objects: List<Seen>, headline: Text? }
 
@@ -33,17 +41,30 @@ pub fn Frame.read(svg: Str) -> Frame {
   objects = marks
     .filter(mark => mark.style.part == "/object")
     .chunks_by(mark => mark.style.title)
-    .map(parts => Seen {
-      name: parts[0].style.title,
-      box: Bounds.around(parts.flat_map(mark => mark.points)),
-      marks: parts,
-    })
+    .map(parts => Seen.of(parts))
 
   name = marks.first_where(mark => mark.style.part == "/caption/name" and mark.style.opacity == 1.0)
   Frame { headline: name?.text, marks, objects }
 }
 
 pub fn Frame.part(self, part: Str) -> List<Mark> { @marks.filter(mark => mark.style.part == part) }
+
+pub fn Frame.copies(self) -> List<Seen> {
+  @part("/copies").chunks_by(mark => mark.style.copy_number).map(parts => Seen.of(parts))
+}
+
+// The box around what can be seen of the copies.
+pub fn Frame.row(self) -> Bounds? {
+  marks = @part("/copies")
+  clip = try (try marks.first()).style.clip
+  whole = Seen.of(marks).box
+  Bounds {
+    left: max(whole.left, clip.left),
+    top: max(whole.top, clip.top),
+    right: min(whole.right, clip.right),
+    bottom: min(whole.bottom, clip.bottom),
+  }
+}
 
 pub fn Frame.object(self, name: Str) -> Seen? { @objects.first_where(seen => seen.name == name) }
 

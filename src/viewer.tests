@@ -33,11 +33,15 @@ pub type Kind = path | rect | circle | text
 pub data Mark { kind: Kind, points: List<Spot>, text: Text = "", style: Style }
 
 // What an element inherits. `part` joins its classes to those around it, as in "/ruler/tick".
+// Nothing shows outside `clip`. `copy_number` counts the `use` elements up to the one that drew it.
 pub data Style {
   part: Text = "",
   title: Text = "",
   origin: Spot = vec2(0.0, 0.0),
   scale: F64 = 1.0,
+  is_turned: Bool = false,
+  clip: Bounds? = none,
+  copy_number: Int? = none,
   opacity: F64 = 1.0,
   fill: Text = "black",
   fill_opacity: F64 = 1.0,
@@ -58,34 +62,49 @@ pub fn Mark.line_width(self) -> F64 {
   if @style.stroke == "none" { 0.0 } else { @style.stroke_width * @style.scale }
 }
 
-// Leaves out what has no paint, and whatever a later shape's fill could cover, even in part.
+// Leaves out what has no paint, and whatever a later shape's fill could cover, even in part. Only
+// copies may show through a fill, and only if that's less than half opaque. They're listed last.
 pub fn visible_marks(frame: Str) -> List<Mark> {
-  var visible = List<Mark>()
+  var visible = List<Mark>(), copies = List<Mark>()
   for mark in take all_marks(frame) {
     if mark.points.is_empty() or mark.style.opacity == 0.0 { continue }
     if mark.is_filled() and mark.kind != :text {
       cover = mark.bounds()
       visible.retain(earlier => not cover.overlaps(earlier.bounds()))
+      if mark.style.fill_opacity >= 0.5 {
+        copies.retain(earlier => not cover.overlaps(earlier.bounds()))
+      }
     }
 
-    if mark.is_filled() or mark.line_width() > 0.0 { visible.push(mark) }
+    edit list = if mark.style.copy_number is none { visible } else { copies }
+    if mark.is_filled() or mark.line_width() > 0.0 { list.push(mark) }
   }
 
-  visible
+  visible + copies
 }
 
 fn all_marks(frame: Str) -> List<Mark> {
   var marks = List<Mark>(), open: List<Style> = [Style {}], element = "", anchor = vec2(0.0, 0.0)
+
+  // What's inside `defs` or `clipPath` isn't painted, but is kept by how it can be referred to.
+  var kept = Map<Text, List<Mark>>(), id = "", first_kept = 0, copy_number = 0
   for token in html.tokenizer(frame) {
     inner = open.size - 1
     match token {
       :start(tag) => {
-        style = open[inner].within(tag)
+        style = open[inner].within(tag, kept)
         element = tag.name
+        if tag.get("id") is some(name) { id = name }
         match Kind.from_name(tag.name) {
           some(:text) => anchor = style.on_screen(pair(tag, "x", "y"))
           some(kind) =>
             marks.push(Mark { kind, points: points_of(tag).map(at => style.on_screen(at)), style })
+          none if tag.name is "defs" | "clippath" => first_kept = marks.size
+          none if tag.name == "use" => {
+            copy_number += 1
+            defined = kept.get(tag.get("href") else "") else panic("it's defined")
+            marks.append(defined.map(mark => mark.used(pair(tag, "x", "y"), style, copy_number)))
+          }
           none => {
             expect tag.name is "svg" | "g" | "title" | "tspan" | "lineargradient" | "stop"
           }
@@ -98,7 +117,9 @@ fn all_marks(frame: Str) -> List<Mark> {
       } else if not text.is_blank() {
         marks.push(Mark { kind: :text, points: [anchor], text, style: open[inner] })
       }
-      :end(_) => {
+      :end(name) => {
+        if name == "defs" { kept["#{id}"] = marks.split_off(first_kept) }
+        if name == "clippath" { kept["url(#{id})"] = marks.split_off(first_kept) }
         open.truncate(inner)
         element = ""
       }
@@ -110,7 +131,14 @@ fn all_marks(frame: Str) -> List<Mark> {
   marks
 }
 
-fn Style.within(self, tag: Tag) -> Style {
+fn Mark.used(self, at: Spot, around: Style, copy_number: Int) -> Mark {
+  expect around.scale == 1.0 and not around.is_turned
+  opacity = @style.opacity * around.opacity
+  style = Style { ..@style, part: around.part, opacity, clip: around.clip, copy_number }
+  Mark { ..self, points: @points.map(point => around.on_screen(at + point)), style }
+}
+
+fn Style.within(self, tag: Tag, kept: Map<Text, List<Mark>>) -> Style {
   if tag.name == "svg" {
     expect tag.get("xmlns") == "http://www.w3.org/2000/svg"
     expect tag.get("viewbox") == "0 0 1280 720"
@@ -120,7 +148,13 @@ fn Style.within(self, tag: Tag) -> Style {
   var style = self
   for (name, value) in tag.attributes {
     match name {
-      "d" | "x" | "y" | "width" | "height" | "cx" | "cy" | "r" => {}
+      "d" | "x" | "y" | "width" | "height" | "cx" | "cy" | "r" | "href" => {}
+      "clip-path" => {
+        expect tag.get("class") == "copies"  // No other part's tests allow for a clip.
+        some([shape]) = kept.get(value) else panic("a clip is one shape")
+        expect shape.kind == :rect
+        style.clip = shape.bounds()
+      }
       "opacity" => style.opacity *= number(value)
       "class" => style.part.add("/{value}")
       "fill" => style.fill = value
@@ -132,15 +166,16 @@ fn Style.within(self, tag: Tag) -> Style {
         some(percent) => @font_size * number(percent) / 100.0
         none => number(value)
       }
-      "transform" => {
-        ["translate", x, y, "scale", scale] = value
-            .replace("(", " ")
-            .replace(")", " ")
-            .words()
-            .list()
-          else panic("the viewer only understands a move and then an even scale")
-        style.origin = @on_screen(vec2(number(x), number(y)))
-        style.scale *= number(scale)
+      "transform" => match value.replace("(", " ").replace(")", " ").words().list() {
+        ["translate", x, y, "scale", scale] => {
+          style.origin = @on_screen(vec2(number(x), number(y)))
+          style.scale *= number(scale)
+        }
+        ["rotate", angle, "scale", scale] if angle is "0" | "90" and not @is_turned => {
+          style.is_turned = angle == "90"
+          style.scale *= number(scale)
+        }
+        else => panic("the viewer only understands a move or a turn, and then an even scale")
       }
       else => { expect cosmetic_attributes.words().has(name) }
     }
@@ -154,7 +189,10 @@ const cosmetic_attributes = """
   stroke-dasharray stroke-linecap stroke-linejoin
   """
 
-fn Style.on_screen(self, point: Spot) -> Spot { @origin + point.scale(@scale) }
+fn Style.on_screen(self, point: Spot) -> Spot {
+  turned = if @is_turned { vec2(-point.y, point.x) } else { point }
+  @origin + turned.scale(@scale)
+}
 
 fn number(text: Str) -> F64 { text.to_float() else panic("it's a finite number") }
 

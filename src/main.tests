@@ -703,6 +703,25 @@ test "a comparison is stretched as a caption is" with scenarios {
   })
 }
 
+test "a name in a comparison keeps its own direction on screen, and is plain in the plan"
+    with scenarios {
+  entries = [
+    entry("דג!", "1 m", 4, 1),
+    entry("Orca", "8 m", 4, 1, `"compare": [{"with": "דג!"}, {"with": "דג!", "as": "דג!"}]`),
+  ]
+  with_tool(() => {
+    expect run_on(entries, "--fps 1 --out film").stdout.ends_with("""
+      Orca, frames 8-10, copies drawn: About 8 times the size of דג!.
+      Orca, frames 11-15, copies drawn: If דג! were the size of דג!, this would be about 8 m.
+
+      """)
+    name = "\u{2068}דג!\u{2069}"
+    expect saved_frame(8).marks.any(mark => mark.text == "About 8 times the size of {name}.")
+    expect saved_frame(12).marks
+      .any(mark => mark.text.starts_with("If {name} were the size of {name},"))
+  })
+}
+
 const ocean: [u8] = embed "../examples/ocean.json"
 
 test "the ocean example has two gaps" with scenarios {

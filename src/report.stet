@@ -6,6 +6,7 @@ import ./exhibit { Exhibit }
 import ./film { Film }
 import ./gaps { MaxRatio }
 import ./units { Length }
+import ./writing { without_isolates }
 
 pub fn running_order(film: Film) -> Text {
   var rows: List<List<Text>> = [["Object", "Size", "Caption at", "For", "Frames"]], elapsed = 0
@@ -81,7 +82,7 @@ pub fn comparison_list(film: Film) -> Text {
       elapsed += readings.sum(reading => reading.frames)
       comparison = readings[0].page.comparison else continue
       outcome = copies_text(copies.arrange(film.scenes, at, comparison))
-      words = scene.object.comparisons[comparison].words
+      words = without_isolates(scene.object.comparisons[comparison].words)
       line = "{scene.object.name}, frames {start + 1}-{elapsed}, {outcome}: {words}"
       lines.add("{printf.replace_control_chars(line)}\n")
     }

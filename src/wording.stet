@@ -1,6 +1,7 @@
 // Puts a comparison into words.
 import ./exhibit { Object }
 import ./figures
+import ./writing { isolated }
 
 pub table WordingError | message: Str {
   other_braces         | "a comparison's text can only have braces in \{times} and \{size}"
@@ -9,11 +10,12 @@ pub table WordingError | message: Str {
 
 // The words for a comparison that has no text. `model` is the object that "as" names.
 pub fn usual(object: Object, smaller: Object, model: Object?) -> Text {
-  some(scaled_to) = model
-    else return "About {figures.times(object.size, smaller.size)} times the size of {smaller.name}."
+  name = isolated(smaller.name)
+  scaled_to =
+    model else return "About {figures.times(object.size, smaller.size)} times the size of {name}."
 
   size = figures.scaled_size(object.size, smaller.size, scaled_to.size)
-  "If {smaller.name} were the size of {scaled_to.name}, this would be about {size}."
+  "If {name} were the size of {isolated(scaled_to.name)}, this would be about {size}."
 }
 
 // Puts the numbers in the curator's text. They have no braces, so any that are left are mistakes.

@@ -6,6 +6,9 @@ pub fn isolated(text: Str) -> Text {
   if text.chars.any(goes_right_to_left) { "\u{2068}{text}\u{2069}" } else { text }
 }
 
+// Undoes `isolated`, for a terminal.
+pub fn without_isolates(text: Str) -> Text { text.replace("\u{2068}", "").replace("\u{2069}", "") }
+
 // A line goes the way of its paragraph's first letter, whatever it begins with itself.
 pub fn directed(line: Str, paragraph: Str) -> Text {
   first = paragraph.chars.first_where(unicode.is_letter) else return line

@@ -54,7 +54,10 @@
       "name": "Diver",
       "size": "2.2 m long",
       "color": "#ffd27a",
-      "caption": "That's you, with fins on. You are about three million times as long as the first cell you saw.",
+      "caption": "That's you, with fins on.",
+      "compare": [
+        {"with": "Prochlorococcus", "text": "You are about {times} times as long as the first cell you saw."}
+      ],
       "outline": "M62 44C50 52 30 48 26 32S40 2 56 8Q70 14 72 28L88 26C130 24 160 34 196 32Q214 28 232 34L290 42L352 12L372 4L440 -14L446 14L376 20L360 26Q330 52 296 66L262 66L296 76L366 82L384 80L454 94L444 120L378 98L364 96Q326 104 290 100L208 76C170 74 140 80 112 76L92 102Q88 108 78 108L24 106L4 108L0 100L22 95L76 90L86 66Q78 52 62 44Z M100 2H184Q192 14 184 27L100 24Q84 14 100 2Z M20 22H38V36H22Z M92 12C70 -20 0 0 14 40Q22 52 34 46M38 28L66 18M124 2V77M170 2V75M262 66L226 58M372 4l4 16M384 80l-6 18M112 76Q120 52 100 48 M26 -20A1 1 0 0 1 34 -20A1 1 0 0 1 26 -20Z M34 -38A1 1 0 0 1 46 -38A1 1 0 0 1 34 -38Z"
     },
     {
@@ -62,20 +65,30 @@
       "size": "8 m long",
       "color": "#dfeaf0",
       "caption": "The largest dolphin. A male's back fin can stand as tall as a person.",
+      "compare": [
+        {"with": "Diver"}
+      ],
       "outline": "M0 112C4 100 14 98 22 90C50 64 110 54 176 54Q192 20 214 -22Q220 24 240 58C310 66 370 92 432 100Q456 82 490 80Q478 100 462 108Q478 120 484 142Q450 136 430 120C360 130 290 160 200 162L146 161Q164 186 158 208Q116 200 100 156C60 150 14 134 0 112Z M62 94Q76 108 106 96Q90 78 62 94Z M3 116Q36 122 58 116Q84 126 100 156M220 160C240 124 290 106 336 116C310 130 290 128 282 152M100 156Q116 138 146 161 M50 106A1 1 0 0 1 54 106A1 1 0 0 1 50 106Z"
     },
     {
       "name": "Blue whale",
       "size": "30 m long",
       "color": "#7cc8ff",
-      "caption": "The largest animal alive feeds almost entirely on krill, and can swallow millions in a day. It would take 500 krill, end to end, to match its length.",
+      "caption": "The largest animal alive feeds almost entirely on krill, and can swallow millions in a day.",
+      "compare": [
+        {"with": "Diver", "text": "It is as long as {times} divers."},
+        {"with": "Antarctic krill", "text": "It would take {times} krill, end to end, to match its length."}
+      ],
       "outline": "M0 40C20 26 70 16 112 10Q120 4 130 9C220 0 340 8 440 28L458 16Q456 28 466 33L548 48Q570 26 604 20Q594 44 578 55Q594 68 600 92Q566 84 546 64C470 72 400 98 300 104L214 105Q232 124 246 140Q200 132 172 103C100 100 36 80 0 40Z M2 41Q70 40 112 52Q124 58 134 56M22 53Q90 62 160 72M40 65Q100 76 166 83M66 79Q116 89 168 93M172 103Q176 80 196 88L214 105M210 82L276 90M214 93L266 97 M137 48A1 1 0 0 0 143 48A1 1 0 0 0 137 48Z"
     },
     {
       "name": "Titanic",
       "size": "269 m long",
       "color": "#ffb38a",
-      "caption": "Nine blue whales long. Her wreck lies 3.8 km down in the North Atlantic.",
+      "caption": "Her wreck lies 3.8 km down in the North Atlantic.",
+      "compare": [
+        {"with": "Blue whale", "text": "About {times} blue whales long."}
+      ],
       "outline": "M0 76H76V82H104V64H116V56H420V64H446V82H486V77H538L536 92L524 102V128H12Q4 128 3 118Z M160 56L165 16H181L176 56ZM164 24h16M222 56L227 16H243L238 56ZM226 24h16M284 56L289 16H305L300 56ZM288 24h16M346 56L351 16H367L362 56ZM350 24h16 M2 107H524M104 82H446M112 73H440M122 64H414M72 76L80 -2M452 82L460 2M0 76L80 4L460 8L538 77"
     },
     {
@@ -83,6 +96,9 @@
       "size": "828 m tall",
       "color": "#c9b0ff",
       "caption": "A skyscraper of 163 floors. The ocean's average depth would cover four of them, one on another.",
+      "compare": [
+        {"with": "Titanic", "text": "As tall as {times} Titanics."}
+      ],
       "outline": "M-80 828V800H-68V720H-56V610H-44V480H-32V340H-21V230H-12V160H-6V90H-2L0 0L2 90H5V130H10V200H19V280H29V410H41V545H53V670H66V770H80V828Z M-32 480V828M-12 230V828M10 200V828M29 410V828M53 670V828M-56 720V828"
     },
     {
@@ -97,6 +113,10 @@
       "size": "10.9 km deep",
       "color": "#4fa8ff",
       "caption": "A slice of the deepest sea, with a line every two kilometers. Stand Everest at the bottom, and its peak would be two kilometers under water.",
+      "compare": [
+        {"with": "Burj Khalifa"},
+        {"with": "Prochlorococcus", "as": "Copepod"}
+      ],
       "outline": "M0 0q10 7 20 0q10 7 20 0q10 7 20 0q10 7 20 0q10 7 20 0q10 7 20 0q10 7 20 0q10 7 20 0q10 7 20 0q10 7 20 0q10 7 20 0q10 7 20 0q10 7 20 0q10 7 20 0q10 7 20 0q10 7 20 0q10 7 20 0q10 7 20 0q10 7 20 0q10 7 20 0q10 7 20 0q10 7 20 0q10 7 20 0q10 7 20 0q10 7 20 0q10 7 20 0q10 7 20 0q10 7 20 0q10 7 20 0q10 7 20 0q10 7 20 0q10 7 20 0q10 7 20 0q10 7 20 0q10 7 20 0q10 7 20 0q10 7 20 0q10 7 20 0q10 7 20 0q10 7 20 0V128L750 134L700 146L660 148L610 166L560 176L510 196L470 204L440 218H380L350 204L320 198L286 176L250 170L210 146L170 142L120 118L70 112L0 92Z M0 40H800M0 80H800M124 120H800M234 160H630M330 200H490"
     }
   ]

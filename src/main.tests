@@ -724,13 +724,25 @@ test "a name in a comparison keeps its own direction on screen, and is plain in 
 
 const ocean: [u8] = embed "../examples/ocean.json"
 
-test "the ocean example has two gaps" with scenarios {
+test "the ocean example has two gaps, and then its comparisons" with scenarios {
   with_tool(() => {
     write_file("ocean.json", ocean)
-    expect run_command("ocean.json --time 3m").stdout.ends_with("""
+    plan = run_command("ocean.json --time 3m").stdout
+    (gaps, some(comparisons)) = plan.cut_text("\nComparisons:\n") else panic("it has some")
+    expect gaps.ends_with("""
       Copepod       Antarctic krill  ×20   1.3 cm
       Burj Khalifa  Mount Everest    ×11   2.7 km
 
       """)
+    expect comparisons.lines().filter_map(line => line.cut_text(", copies ").1) == [
+      "too small: You are about 3,100,000 times as long as the first cell you saw.",
+      "drawn: About 3.6 times the size of Diver.",
+      "drawn: It is as long as 14 divers.",
+      "too small: It would take 500 krill, end to end, to match its length.",
+      "drawn: About 9 blue whales long.",
+      "drawn: As tall as 3.1 Titanics.",
+      "drawn: About 13 times the size of Burj Khalifa.",
+      "too small: If Prochlorococcus were the size of Copepod, this would be about 47,000 km deep.",
+    ]
   })
 }

@@ -36,7 +36,7 @@ async function pixelsOf(svg) {
 }
 
 // What can be seen of an element is the pixels that plainly change when it's taken away.
-async function inkOf(element, pixels) {
+async function inkOf(element, pixels, leastChange = 90) {
   element.style.display = "none";
   const without = await pixelsOf(element.ownerSVGElement);
   element.style.display = "";
@@ -44,7 +44,7 @@ async function inkOf(element, pixels) {
   const ink = { spots: new Set(), left: width, top: height, right: 0, bottom: 0 };
   const change = at => Math.abs(pixels[at] - without[at]);
   for (let spot = 0; spot < width * height; spot++) {
-    if (change(4 * spot) + change(4 * spot + 1) + change(4 * spot + 2) < 90) continue;
+    if (change(4 * spot) + change(4 * spot + 1) + change(4 * spot + 2) < leastChange) continue;
     const [x, y] = [spot % width, Math.floor(spot / width)];
     ink.spots.add(spot);
     [ink.left, ink.right] = [Math.min(ink.left, x), Math.max(ink.right, x + 1)];
@@ -117,6 +117,34 @@ async function checkFrames() {
     for (const part of [".name", ".caption > text + text", ".tick", ".ruler path"]) {
       const ink = await inkOf(svg.querySelector(part), pixels);
       expect(ink.spots.size > 100, `"${part}" can't be seen in the frame of ${object.name}`);
+    }
+  }
+}
+
+// Looks at the last frame of each comparison.
+async function checkCopies() {
+  const { objects } = JSON.parse(read("ocean.json"));
+  const lines = read("plan.txt").split("Comparisons:\n")[1].trim().split("\n");
+  expect(lines.some(line => line.includes("copies drawn")), "the example draws no copies");
+  for (const line of lines) {
+    const [name, frames, outcome] = line.split(/, |: /);
+    const svg = showLastFrame("film", frames);
+    const copies = svg.querySelector(".copies");
+    expect(Boolean(copies) === (outcome === "copies drawn"), `the frame doesn't match "${line}"`);
+    if (!copies) continue;
+
+    const object = objects.find(each => each.name === name);
+    const pixels = await pixelsOf(svg);
+    const title = [...svg.querySelectorAll("title")].find(each => each.textContent === name);
+    const box = await inkOf(title.parentNode, pixels);
+
+    // The object's fill dims the copies, and the tip of a small one is fainter still.
+    const row = await inkOf(copies, pixels, 10);
+    const offsets = /tall|deep/.test(object.size)
+      ? [row.top - box.top, (row.left + row.right - box.left - box.right) / 2]
+      : [row.left - box.left, row.right - box.right];
+    for (const offset of [...offsets, row.bottom - box.bottom]) {
+      expect(Math.abs(offset) <= 3, `the row of "${line}" is off by ${offset} pixels`);
     }
   }
 }
@@ -219,7 +247,7 @@ async function checkPlayer() {
   await expectAfter(2, 304);
 }
 
-checkFrames().then(checkLanguages).then(checkPlayer).then(
+checkFrames().then(checkCopies).then(checkLanguages).then(checkPlayer).then(
   () => { document.body.textContent = "All checks passed"; },
   error => { document.body.textContent = `Failed: ${error.message}`; },
 );

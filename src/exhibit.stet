@@ -76,7 +76,8 @@ pub fn Exhibit.parse(source: [u8]) -> Exhibit {
   }
 
   var exhibit = Exhibit.new(single_spaced(listing.title), objects)
-  exhibit.add_comparisons(listing.objects)
+  comparing = listing.objects.filter(entry => not entry.compare.is_empty())
+  if not comparing.is_empty() { exhibit.add_comparisons(comparing) }
   exhibit
 }
 

@@ -24,3 +24,31 @@ if cat film/*.svg | grep -qE 'NaN|Infinity'; then
   echo "a frame has a number that isn't finite"
   exit 1
 fi
+
+# Then 400 copies of that outline, which mustn't make their frame much larger than the ones before.
+awk 'BEGIN {
+  printf "{\"objects\": [{\"name\": \"Coast\", \"size\": \"1 m\", \"outline\": \"M0 0"
+  for (i = 0; i < 50000; i++) printf "q1 %d 2 0", i % 7 - 3
+  printf "v30000z\"}, {\"name\": \"Wall\", \"size\": \"400 m\", \"outline\": \"M0 0h9v1z\","
+  print "\"compare\": [{\"with\": \"Coast\"}]}]}"
+}' > copies.json
+
+"$PROGRAM" copies.json --fps 1 --out copies > plan
+grep -qF 'Wall, frames 8-11, copies drawn: About 400 times the size of Coast.' plan
+[ "$(grep -o '<use ' copies/frame-000011.svg | wc -l)" -eq 400 ]
+[ "$(wc -c < copies/frame-000011.svg)" -lt $((3 * $(wc -c < copies/frame-000007.svg))) ]
+
+# Then 20,000 comparisons with the smallest size, from across the whole range.
+awk 'BEGIN {
+  printf "{\"objects\": [{\"name\": \"Least\", \"size\": \"1e-50 m\", \"outline\": \"M0 0h3v1z\"}"
+  for (i = 0; i < 10000; i++) {
+    size = (2 + i % 100 * 0.08) "e" (int(i / 100) - 50)
+    printf ",\n{\"name\": \"Thing %d\", \"size\": \"%s m\", \"outline\": \"M0 0h3v1z\",", i, size
+    printf "\"compare\": [{\"with\": \"Least\"}, {\"with\": \"Least\", \"as\": \"Thing %d\"}]}", i
+  }
+  print "]}"
+}' > compared.json
+
+"$PROGRAM" compared.json > plan
+[ "$(grep -c ', frames ' plan)" = 20000 ]
+grep -qF 'About 9.9×10⁹⁹ times the size of Least.' plan

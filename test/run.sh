@@ -31,3 +31,8 @@ expect_text err 'no such file or folder'
 
 expect_exit 0 "$PROGRAM" --help
 expect_text out usage
+
+# This exhibit has no comparisons. The checksum is of what the program made before it had them.
+expect_exit 0 "$PROGRAM" "$(dirname "$0")/languages.json" --fps 2 --out languages
+cat out languages/*.svg | cksum > checksum
+expect_text checksum '520202871 897060'

@@ -16,6 +16,11 @@ pub data Page { lines: List<Text>, characters: Size, comparison: Size? = none }
 // The name and size stay above every page, and are read with the first. So an object with no
 // caption still has a page. Each comparison then starts a new one.
 pub fn pages(object: Object) -> List<Page> {
+  claim result.size > 0
+  claim every at in 0..object.comparisons.size {
+    any page in result { page.comparison == at }
+  }
+
   var pages = pages_of(object.caption, none)
   pages[0].characters += reading_length(object.name) + reading_length(object.size.label)
   for at, comparison in object.comparisons { pages.append(pages_of(comparison.words, at)) }
@@ -23,6 +28,8 @@ pub fn pages(object: Object) -> List<Page> {
 }
 
 fn pages_of(paragraph: Str, comparison: Size?) -> List<Page> {
+  claim result.size > 0 and result[0].comparison == comparison
+
   var pages = wrap(paragraph)
     .chunks(lines_per_page)
     .map(lines => Page { lines, characters: reading_length(lines.join(" ")), comparison })

@@ -21,6 +21,12 @@ spec fn is_readable(scene: Scene, pace: Pace) -> Bool {
   }
 }
 
+spec fn shows_every_comparison(scene: Scene) -> Bool {
+  every at in 0..scene.object.comparisons.size {
+    any reading in scene.readings { reading.page.comparison == at }
+  }
+}
+
 pub spec fn length(scene: Scene) -> Int {
   scene.approach_frames + scene.readings.sum(reading => reading.frames)
 }
@@ -41,6 +47,7 @@ pub type Film {
     @scenes[i - 1].object.size.meters <= @scenes[i].object.size.meters
   }
   claim every scene in @scenes { is_readable(scene, @pace) }
+  claim every scene in @scenes { shows_every_comparison(scene) }
   claim every scene in @scenes { layout.is_place_for(scene.stop.place, scene.object) }
   claim every scene in @scenes { layout.drifts_outward(scene.stop) }
   claim every i in 1..@scenes.size { layout.follows(@scenes[i].stop, @scenes[i - 1].stop) }

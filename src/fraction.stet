@@ -2,6 +2,7 @@
 import big { Integer }
 
 pub type Fraction { pub readonly numerator: Integer, pub readonly denominator: Integer }
+  claim @numerator.value() > 0 and @denominator.value() > 0
 
 // Returns `digits` times ten to the power `exponent`.
 pub fn Fraction.of_decimal(digits: Int, exponent: Int) -> Fraction {
@@ -14,6 +15,9 @@ pub fn Fraction.of_decimal(digits: Int, exponent: Int) -> Fraction {
 }
 
 fn power_of_ten(exponent: Size) -> Integer { Integer.from_int(10).pow(exponent) }
+
+// Returns 1 for a negative exponent, which belongs on the other side of a fraction.
+spec fn ten_to(exponent: Int) -> Int { big.power(10, exponent) }
 
 pub fn Fraction.times(self, other: Fraction) -> Fraction {
   Fraction {
@@ -36,19 +40,37 @@ pub fn Fraction.is_below(self, other: Fraction) -> Bool {
 // The number is `digits` times ten to the power `exponent`.
 pub data Rounded { digits: Integer, exponent: Int }
 
+// In units of the last digit, the exact number has that many digits before its point. It's less
+// than a half above the rounded one, and no more than a half below.
+spec fn is_rounded(number: Rounded, numerator: Int, denominator: Int, significant: Int) -> Bool {
+  (above, below) = (numerator * ten_to(-number.exponent), denominator * ten_to(number.exponent))
+  digits = number.digits.value()
+  ten_to(significant - 1) * below <= above < ten_to(significant) * below
+    and (2 * digits - 1) * below <= 2 * above < (2 * digits + 1) * below
+}
+
 // Rounds to a count of significant digits, with halves going up.
 pub fn Fraction.rounded(self, significant: Size) -> Rounded {
   require significant > 0
+  claim is_rounded(result, @numerator.value(), @denominator.value(), significant)
 
   // This moves the decimal point until the digits to keep are the ones before it.
   (least, limit) = (power_of_ten(significant - 1), power_of_ten(significant))
   var numerator = copy @numerator, denominator = copy @denominator, exponent = 0
   while numerator.compare(denominator.mul(least)) < 0 {
+    invariant exponent <= 0 and numerator.value() == @numerator.value() * ten_to(-exponent)
+    invariant exponent == 0 or numerator.value() < denominator.value() * limit.value()
+
     numerator = numerator.mul_int(10)
     exponent -= 1
   }
 
   while numerator.compare(denominator.mul(limit)) >= 0 {
+    invariant numerator.value() == @numerator.value() * ten_to(-exponent)
+    invariant denominator.value() == @denominator.value() * ten_to(exponent)
+    invariant numerator.value() >= denominator.value() * least.value()
+    invariant exponent >= 0 or numerator.value() < denominator.value() * limit.value()
+
     denominator = denominator.mul_int(10)
     exponent += 1
   }

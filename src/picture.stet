@@ -34,6 +34,10 @@ pub fn draw(film: Film, shot: Shot) -> Text {
     proportion.is_to_scale(object, scale, shot.view)
   }
 
+  claim before define_copy(object, scale, _, _, _, _) {
+    proportion.is_to_scale(object, scale, shot.view)
+  }
+
   claim before ruler.draw(view) { identical(view, shot.view) }
 
   // Copies go behind the objects, whose fill lets them show through.

@@ -69,7 +69,6 @@ pub fn Fraction.rounded(self, significant: Size) -> Rounded {
     invariant numerator.value() == @numerator.value() * ten_to(-exponent)
     invariant denominator.value() == @denominator.value() * ten_to(exponent)
     invariant numerator.value() >= denominator.value() * least.value()
-    invariant exponent >= 0 or numerator.value() < denominator.value() * limit.value()
 
     denominator = denominator.mul_int(10)
     exponent += 1

@@ -1,7 +1,10 @@
 # Notes
 
 ## Open questions
-None.
+- **What should happen to a hold that's too short to read its caption?** The ticket says that the
+  hold is how long the caption is up, but rules 3 and 11 give every caption its reading time. Those
+  rules win: the hold is raised to the reading time, the film is made, and a line on standard error
+  names the object. Would you rather have the exhibit refused?
 
 ## Rules that must always hold
 1. Objects on screen together are in true proportion, to each other and to the ruler.
@@ -18,6 +21,9 @@ None.
     proportion and span exactly the measured side.
 11. Every comparison stays up for its reading time, or the running time is refused.
 12. An exhibit without comparisons gives the same plan and frames as it did before there were any.
+13. Making the film longer never changes how long a held object is up, except for the last when all
+    are held.
+14. An exhibit without holds gives the same plan and frames as it did before there were any.
 
 An object's comparisons count as its caption in every rule. Copies don't count as objects for order
 or overlap.
@@ -65,3 +71,8 @@ or overlap.
   and a copy of just 2 pixels is drawn. A millionth of a pixel is allowed for rounding.
 - Copies are drawn behind the object, and fade out with their words. While a level row is taller
   than its object, the line that marks the measured side moves above the row, along with the size.
+- A hold is read just as `--time` is, so it can't be negative, or finer than a microsecond. It has to
+  be in quotes, and can't be null.
+- When every object is held, the last one's pages are timed as if its hold included the spare time.
+- An exhibit is refused if its holds make the film longer than `--time` can be, which is about 36,000
+  years.

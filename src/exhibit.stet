@@ -1,6 +1,7 @@
 // What the curator supplies: a title, and objects with names, real sizes and outlines.
+import cli
 import colors { Color }
-import json { Json }
+import json { Json, RawJson }
 import scan
 import unicode
 import ./outline { Outline, OutlineError, StrayPoint }
@@ -14,6 +15,7 @@ pub data Object {
   outline: Outline,
   color: Color?,
   comparisons: List<Comparison> = [],
+  hold: Duration? = none,  // How long the caption is to be up, with the comparisons.
 }
 
 // `smaller` is the position of the other object in the exhibit, which is also its scene's.
@@ -36,6 +38,7 @@ data Entry {
   caption: Text = "",
   color: Color?,
   compare: List<ComparisonEntry> = [],
+  hold: RawJson? = none,  // This takes any value, so that a mistake can name its object.
 }
 
 data ComparisonEntry { smaller: Text, model: Text?, text: Text = "" }
@@ -157,7 +160,22 @@ fn Entry.to_object(self, name: Str) -> Object {
     fail mistake(name, "a color can't be transparent")
   }
 
-  Object { name, caption: single_spaced(@caption), size, outline, color: @color }
+  hold = if @hold is some(written) { some(parse_hold(written, name)) } else { none }
+  Object { name, caption: single_spaced(@caption), size, outline, color: @color, hold }
+}
+
+data TimeOption { time: Duration }
+
+TimeOption is cli.Cli
+
+// This uses the parser of --time itself. time.parse_duration differs from that: it takes a negative
+// time, and rounds a very fine one down, which could cut off a clip.
+fn parse_hold(written: RawJson, name: Str) -> Duration {
+  option = cli.parse<TimeOption>("krill", ["--time={written.decode<Text>()}"]) catch _ {
+    fail mistake(name, `"hold" has to be a length of time, such as "7.5s" or "1m30s"`)
+  }
+
+  option.time
 }
 
 fn mistake(name: Str, problem: Str) -> ExhibitError {

@@ -56,6 +56,39 @@ test "a mistake names its object" {
   ]) fails ExhibitError { message: "Cod: a color can't be transparent" }
 }
 
+// `written` is the hold's value, in JSON.
+fn hold_of(written: Str) -> Duration? {
+  hold = RawJson.read_json(written) else panic("it's JSON")
+  parse_entries([Entry { ..entry("Cod", "1 m"), hold }]).objects[0].hold
+}
+
+test "a hold is a length of time, and is optional" {
+  expect parse_entries([entry("Cod", "1 m")]).objects[0].hold is none
+  expect hold_of(`"7.5s"`) == 7.5s
+  expect hold_of(each(`"1m30s"`, `"1m 30s"`, `"1.5m"`)) == 90s
+  expect hold_of(`"1.000001s"`) == 1s + 1us
+}
+
+test "any other hold is refused" {
+  written = each(
+    `"a while"`,
+    `"12"`,
+    `""`,
+    `"-3s"`,
+    `"5.0000001s"`,
+    `"99999y"`,
+    `"--help"`,
+    `12`,
+    `null`,
+    `true`,
+    `["12s"]`,
+    `{"s": 12}`,
+  )
+  expect hold_of(written) fails ExhibitError {
+    message: `Cod: "hold" has to be a length of time, such as "7.5s" or "1m30s"`,
+  }
+}
+
 fn comparison(smaller: Str, model: Text? = none, text: Str = "") -> ComparisonEntry {
   ComparisonEntry { smaller, model, text }
 }

@@ -746,3 +746,34 @@ test "the ocean example has two gaps, and then its comparisons" with scenarios {
     ]
   })
 }
+
+fn hold(time: Str) -> Text { "\"hold\": \"{time}\"" }
+
+// Each argument is any more fields for that object, in JSON.
+fn three_swimmers(diver: Str = "", orca: [Str] = [], whale: [Str] = []) -> List<Text> {
+  whale_fields = [`"caption": "It feeds almost entirely on krill."`] + whale
+  orca_fields = [`"caption": "The largest dolphin."`] + orca
+  [
+    entry("Whale", "30 m long", 30, 6, whale_fields.join(", ")),
+    entry("Diver", "2.2 m long", 10, 4, diver),
+    entry("Orca", "8 m long", 10, 5, orca_fields.join(", ")),
+  ]
+}
+
+test "a hold that isn't a time is refused, and nothing is saved" with scenarios {
+  (time, options) = (each("a while", "12"), each("", "--out film"))
+  stderr = `krill: e.json: Orca: "hold" has to be a length of time, such as "7.5s" or "1m30s"`
+  with_tool(() => {
+    expect run_on(three_swimmers(orca: [hold(time)]), options)
+      == CommandResult { exit_code: 2, stderr: "{stderr}\n" }
+    expect read_file("film/frame-000001.svg") is none
+  })
+}
+
+test "a hold can be written in just the ways that a running time can" with scenarios {
+  time = each("0", "12", "+5s", "-5s", "5S", ".5m", "1e1s", "30s1m", "1:30", "PT5M", "2d", "1ns")
+  with_tool(() => {
+    is_refused = run_command("sea.json --time={time}").exit_code == 2
+    expect run_on(three_swimmers(hold(time))).exit_code == if is_refused { 2 } else { 0 }
+  })
+}

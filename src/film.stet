@@ -8,12 +8,18 @@ import ./pace { Pace, is_time_to_read, share_out }
 // The frames for which a page is fully shown. Fading in and out takes none of them.
 pub data Reading { page: Page, frames: Size }
 
+fn Reading.briefest(page: Page, pace: Pace) -> Reading {
+  Reading { page, frames: pace.frames_to_read(page.characters) }
+}
+
 // The camera takes `approach_frames` to come from the last stop, and then lingers for the readings.
 pub data Scene { object: Object, stop: Stop, approach_frames: Size, readings: List<Reading> }
 
 pub fn Scene.reading_frames(self) -> Int { @readings.sum(reading => reading.frames) }
 
 pub fn Scene.frames(self) -> Int { @approach_frames + @reading_frames() }
+
+fn Scene.is_held(self) -> Bool { @object.hold is not none }
 
 spec fn is_readable(scene: Scene, pace: Pace) -> Bool {
   scene.readings.size > 0 and every reading in scene.readings {
@@ -58,7 +64,7 @@ pub spec fn has_dwarfed_object(film: Film) -> Bool {
 
 pub data TooShort { shortest: Duration }
 
-// Plans the shortest film in which every caption can be read.
+// Plans the shortest film in which every caption can be read, and every hold is kept.
 pub fn Film.shortest(exhibit: Exhibit, pace: Pace) -> Film {
   claim result.pace == pace and result.scenes.size == exhibit.objects.size
   claim every i, scene in result.scenes { identical(scene.object, exhibit.objects[i]) }
@@ -72,7 +78,9 @@ pub fn Film.shortest(exhibit: Exhibit, pace: Pace) -> Film {
       approach(stops[i - 1].departure, stops[i].arrival, pace)
     }
 
-    scenes.push(Scene { object, stop: stops[i], approach_frames, readings: readings(object, pace) })
+    var scene = Scene { object, stop: stops[i], approach_frames, readings: readings(object, pace) }
+    if object.hold is some(time) { scene.hold_for(pace.frames_to_cover(time), pace) }
+    scenes.push(scene)
   }
 
   Film { title: exhibit.title, pace, scenes }
@@ -81,7 +89,7 @@ pub fn Film.shortest(exhibit: Exhibit, pace: Pace) -> Film {
 fn approach(from: View, to: View, pace: Pace) -> Int { pace.frames_to_zoom(to.width / from.width) }
 
 fn readings(object: Object, pace: Pace) -> List<Reading> {
-  captions.pages(object).map(page => Reading { page, frames: pace.frames_to_read(page.characters) })
+  captions.pages(object).map(page => Reading.briefest(page, pace))
 }
 
 // A hair that's measured by its width can be drawn so long that the camera pulls back far beyond
@@ -129,7 +137,8 @@ pub fn Film.frames(self) -> Int {
   @scenes.sum(scene => scene.frames())
 }
 
-// Makes the film run for a time, to the frame, by lingering longer for each caption.
+// Makes the film run for a time, to the frame, by lingering longer for each caption that isn't
+// held. If they all are, it rests on the last.
 pub fn Film.stretch_to(edit self, time: Duration) {
   claim fails == (time.micros() * @pace.frame_rate < (old @scenes).sum(length) * 1_000_000)
   claim if succeeds {
@@ -142,7 +151,14 @@ pub fn Film.stretch_to(edit self, time: Duration) {
   spare = @pace.frames_within(time) - @frames()
   if spare < 0 { fail TooShort { shortest: @pace.time_for(@frames()) } }
 
-  shares = share_out(spare, @scenes.map(scene => scene.reading_frames()))
+  if @scenes.all(scene => scene.is_held()) {
+    edit last = @scenes[@scenes.size - 1]
+    last.hold_for(last.reading_frames() + spare, @pace)
+    return
+  }
+
+  weights = @scenes.map(scene => if scene.is_held() { 0 } else { scene.reading_frames() })
+  shares = share_out(spare, weights)
   var scenes = List<Scene>()
   for i, scene in @scenes { scenes.push(scene.lengthened(shares[i])) }
   @scenes = scenes
@@ -157,7 +173,7 @@ spec fn is_lengthened(after: Scene, before: Scene) -> Bool {
     }
 }
 
-fn Scene.lengthened(self, spare: Int) -> Scene {
+fn Scene.lengthened(take self, spare: Int) -> Scene {
   claim is_lengthened(result, self) and length(result) == length(self) + spare
 
   shares = share_out(spare, @readings.map(reading => reading.frames))
@@ -167,4 +183,11 @@ fn Scene.lengthened(self, spare: Int) -> Scene {
   }
 
   Scene { ..self, readings: longer }
+}
+
+// Shares the frames among the pages, in proportion to their reading times. If there are too few to
+// read the pages in, each still gets its reading time.
+fn Scene.hold_for(edit self, frames: Int, pace: Pace) {
+  @readings = @readings.map(reading => Reading.briefest(reading.page, pace))
+  if frames > @reading_frames() { self = @lengthened(frames - @reading_frames()) }
 }

@@ -777,3 +777,123 @@ test "a hold can be written in just the ways that a running time can" with scena
     expect run_on(three_swimmers(hold(time))).exit_code == if is_refused { 2 } else { 0 }
   })
 }
+
+test "a held object is up for its hold" with scenarios {
+  set_time_limit(120s)
+  stdout = """
+    Object  Size        Caption at    For  Frames
+    Diver   2.2 m long        0.0s   2.0s  1-48
+    Orca    8 m long          4.0s  12.0s  97-384
+    Whale   30 m long        18.0s   4.3s  431-531
+    Running time: 22.2s, in 531 frames at 24 a second.
+
+    No gaps: no object is more than 10 times the size of the one before it.
+
+    """
+  with_tool(() => {
+    expect run_on(three_swimmers(orca: [hold("12s")]), "--out film") == CommandResult { stdout }
+    expect saved_frame(97).headline == "Orca" and saved_frame(384).headline == "Orca"
+    expect saved_frame(531).headline == "Whale" and read_file("film/frame-000532.svg") is none
+  })
+}
+
+test "spare time goes only to the objects without a hold" with scenarios {
+  stdout = """
+    Object  Size        Caption at    For  Frames
+    Diver   2.2 m long        0.0s   7.8s  1-186
+    Orca    8 m long          9.8s  12.0s  235-522
+    Whale   30 m long        23.7s  16.4s  569-960
+    Running time: 40.0s, in 960 frames at 24 a second.
+
+    No gaps: no object is more than 10 times the size of the one before it.
+
+    """
+  with_tool(() => {
+    expect run_on(three_swimmers(orca: [hold("12s")]), "--time 40s") == CommandResult { stdout }
+  })
+}
+
+test "holds count toward the time that a refusal says is needed" with scenarios {
+  stderr = "krill: the running time is too short: this exhibit needs 22.2s\n"
+  with_tool(() => {
+    expect run_on(three_swimmers(orca: [hold("12s")]), "--time 20s")
+      == CommandResult { exit_code: 1, stderr }
+  })
+}
+
+const two_comparisons =
+  `"compare": [{"with": "Orca"}, {"with": "Diver", "text": "As long as {times} divers."}]`
+
+test "a hold is rounded up to a frame and shared among its pages, in the saved frames too"
+    with scenarios {
+  set_time_limit(120s)
+  stdout = """
+    Object  Size        Caption at    For  Frames
+    Diver   2.2 m long        0.0s   2.0s  1-20
+    Orca    8 m long          4.0s   3.2s  41-72
+    Whale   30 m long         9.2s  20.3s  93-295
+    Running time: 29.5s, in 295 frames at 10 a second.
+
+    No gaps: no object is more than 10 times the size of the one before it.
+
+    Comparisons:
+    Whale, frames 180-245, copies drawn: About 3.8 times the size of Orca.
+    Whale, frames 246-295, copies drawn: As long as 14 divers.
+
+    """
+  entries = three_swimmers(whale: [two_comparisons, hold("20.21s")])
+  with_tool(() => {
+    expect run_on(entries, "--fps 10 --out film") == CommandResult { stdout }
+    for (first, last, words) in [
+      (93, 179, "It feeds almost entirely on krill."),
+      (180, 245, "About 3.8 times the size of Orca."),
+      (246, 295, "As long as 14 divers."),
+    ] {
+      for number in first..=last {
+        frame = saved_frame(number)
+        expect frame.headline == "Whale" and frame.shows_clearly("Whale")
+        expect frame.marks.any(mark => mark.text == words)
+      }
+    }
+
+    expect read_file("film/frame-000296.svg") is none
+  })
+}
+
+test "one object without a hold takes all of the spare time" with scenarios {
+  stdout = """
+    Object  Size        Caption at    For  Frames
+    Diver   2.2 m long        0.0s  90.0s  1-2160
+    Orca    8 m long         92.0s  11.1s  2209-2474
+    Whale   30 m long       105.0s  15.0s  2521-2880
+    Running time: 120.0s, in 2,880 frames at 24 a second.
+
+    No gaps: no object is more than 10 times the size of the one before it.
+
+    Comparisons:
+    Whale, frames 2667-2784, copies drawn: About 3.8 times the size of Orca.
+    Whale, frames 2785-2880, copies drawn: As long as 14 divers.
+
+    """
+  entries = three_swimmers(hold("1m30s"), whale: [two_comparisons, hold("15s")])
+  with_tool(() => {
+    expect run_on(entries, "--reading-speed 30 --time 2m") == CommandResult { stdout }
+  })
+}
+
+test "if every object is held, the last takes the spare time" with scenarios {
+  stdout = """
+    Object  Size        Caption at    For  Frames
+    Diver   2.2 m long        0.0s   7.5s  1-180
+    Orca    8 m long          9.5s  12.0s  229-516
+    Whale   30 m long        23.5s  21.6s  563-1080
+    Running time: 45.0s, in 1,080 frames at 24 a second.
+
+    No gaps: no object is more than 10 times the size of the one before it.
+
+    """
+  entries = three_swimmers(hold("7.5s"), [hold("12s")], [hold("10s")])
+  with_tool(() => {
+    expect run_on(entries, "--time 45s") == CommandResult { stdout }
+  })
+}

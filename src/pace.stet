@@ -31,6 +31,11 @@ pub fn Pace.frames_within(self, time: Duration) -> Int {
   time.micros().mul_div(@frame_rate, 1_000_000, :floor) else panic("the result is the smaller")
 }
 
+// Returns the fewest frames that last for all of a time.
+pub fn Pace.frames_to_cover(self, time: Duration) -> Int {
+  time.micros().mul_div(@frame_rate, 1_000_000, :ceiling) else panic("the result is the smaller")
+}
+
 // Rounds up to a tenth of a second, so that the time is enough if the curator then asks for it.
 pub fn Pace.time_for(self, frames: Int) -> Duration { 100ms * (frames * 10).ceil_div(@frame_rate) }
 

@@ -54,6 +54,7 @@ pub data Sketch {
   height: Edge,
   words: Words,
   comparisons: Comparisons,
+  hold: Tenths?,
 }
 
 // `choice` picks one of the smaller objects. If there's none, the comparison is left out.
@@ -64,6 +65,7 @@ pub type Exponent = Int where -1 <= it <= 1
 pub type Outlier = Int where -48 <= it <= 48
 pub type Edge = Int where 1 <= it <= 1000
 pub type Words = Int where 0 <= it <= 80
+pub type Tenths = Int where 0 <= it <= 50  // Of a second. Some are too few to read a caption in.
 pub type Comparisons = List<Compared> where it.size <= 2
 pub type Sketches = List<Sketch> where 1 <= it.size <= 8
 
@@ -77,12 +79,22 @@ pub const plain_sketch = Sketch {
   height: 3,
   words: 0,
   comparisons: [],
+  hold: none,
 }
 
 pub fn exhibit_of(sketches: Sketches) -> Exhibit { Exhibit.parse(file_of(sketches)) }
 
 data Listing { title: Text, objects: List<Entry> }
-data Entry { name: Text, size: Text, outline: Text, caption: Text, compare: List<Listed> }
+
+data Entry {
+  name: Text,
+  size: Text,
+  outline: Text,
+  caption: Text,
+  compare: List<Listed>,
+  hold: Text?,
+}
+
 pub data Listed { smaller: Text, text: Text }
 
 Listing is json.Json
@@ -112,6 +124,7 @@ pub fn file_of(sketches: Sketches) -> Text {
       outline: sketch.shape.path(F64(sketch.width), F64(sketch.height)),
       caption: List.filled_by(sketch.words, word => "w{word}").join(" "),
       compare: sketch.listed_comparisons(sketches),
+      hold: sketch.hold.map(tenths => "{tenths / 10}.{tenths % 10}s"),
     }
   })
 

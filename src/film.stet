@@ -105,6 +105,14 @@ pub fn Film.check_nothing_is_dwarfed(self) {
   fail ExhibitError { message: "{@scenes[dwarfed].object.name}: {problem}. {advice}" }
 }
 
+// If an object's hold is too short to read its caption in, returns the frames that it was raised
+// to.
+pub fn Scene.raised_hold(self, pace: Pace) -> Int? {
+  asked = pace.frames_to_cover(try @object.hold)
+  needed = @readings.sum(reading => pace.frames_to_read(reading.page.characters))
+  if asked < needed { needed } else { none }
+}
+
 // Returns the positions of the scenes whose object is a speck by the time that its caption ends.
 pub fn Film.specks(self) -> List<Size> {
   claim every at, scene in @scenes { result.has(at) == ends_shorter_than(scene, 16.0) }

@@ -60,6 +60,7 @@ fn run(options: Options) {
     + report.comparison_list(film)
     + report.warnings(film)
   io.with_stdout(print => print(plan))
+  for line in report.raised_holds(film) { io.print_error("krill: {line}") }
 }
 
 fn report_error(exit_code: u8, message: Str) -> u8 {

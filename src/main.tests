@@ -897,3 +897,26 @@ test "if every object is held, the last takes the spare time" with scenarios {
     expect run_on(entries, "--time 45s") == CommandResult { stdout }
   })
 }
+
+test "the curator is told of a hold that's too short to read, and the caption isn't cut"
+    with scenarios {
+  (time, options) = (each("0s", "2s", "3.1s"), each("--fps 10", "--fps 10 --time 1m"))
+  stderr = "krill: Orca: its \"hold\" is too short to read its caption, and was raised to 3.2s\n"
+  with_tool(() => {
+    enough = run_on(three_swimmers(orca: [hold("3.11s")]), options)
+    expect enough.stdout.contains(" 3.2s  ") and enough.stderr == ""
+    expect run_on(three_swimmers(orca: [hold(time)]), options)
+      == CommandResult { stdout: enough.stdout, stderr }
+  })
+}
+
+test "whether a hold is long enough depends on its comparisons and the reading speed"
+    with scenarios {
+  with_tool(() => {
+    plain = three_swimmers(whale: [hold("5s")])
+    expect run_on(plain).stderr == ""
+    expect run_on(plain, "--reading-speed 6").stderr.ends_with("was raised to 9.0s\n")
+    expect run_on(three_swimmers(whale: [two_comparisons, hold("5s")]), "--fps 10").stderr
+      .ends_with("was raised to 9.8s\n")
+  })
+}

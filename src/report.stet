@@ -127,3 +127,12 @@ fn specks(film: Film) -> List<Text> {
     "{speck.object.name} is only a speck during its own caption, after {longest.object.name}."
   })
 }
+
+// These lines aren't part of the plan, whose form doesn't change with holds.
+pub fn raised_holds(film: Film) -> List<Text> {
+  film.scenes.filter_map(scene => {
+    needed = seconds_text(film, try scene.raised_hold(film.pace))
+    name = printf.replace_control_chars(scene.object.name)
+    "{name}: its \"hold\" is too short to read its caption, and was raised to {needed}"
+  })
+}

@@ -105,6 +105,23 @@ pub fn Film.check_nothing_is_dwarfed(self) {
   fail ExhibitError { message: "{@scenes[dwarfed].object.name}: {problem}. {advice}" }
 }
 
+// This is about the most that a Duration, and so --time, can be.
+const longest_time = (1us * (1 << 60)).round_down(1s)
+
+// Holds can add up to a time that couldn't be printed or asked for. This stops at the first scene
+// that's over, so that the count can't overflow.
+pub fn Film.check_length(self) {
+  var frames = 0
+  for scene in @scenes {
+    frames += scene.frames()
+    if frames > @pace.frames_within(longest_time) {
+      problem =
+        "by here, the \"hold\" times make the film too long. It can run for about 36,000 years"
+      fail ExhibitError { message: "{scene.object.name}: {problem}" }
+    }
+  }
+}
+
 // If an object's hold is too short to read its caption in, returns the frames that it was raised
 // to.
 pub fn Scene.raised_hold(self, pace: Pace) -> Int? {

@@ -53,6 +53,7 @@ fn run(options: Options) {
   pace = Pace { frame_rate: options.fps, reading_speed: options.reading_speed }
   var film = Film.shortest(exhibit, pace)
   film.check_nothing_is_dwarfed()
+  film.check_length()
   if options.time is some(time) { film.stretch_to(time) }
   if options.out is some(out) { folder.save(film, out.path()) }
 

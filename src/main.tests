@@ -920,3 +920,18 @@ test "whether a hold is long enough depends on its comparisons and the reading s
       .ends_with("was raised to 9.8s\n")
   })
 }
+
+test "holds are timed exactly up to the longest running time, and refused beyond it"
+    with scenarios {
+  options = each("", "--fps 1000", "--fps 1000 --time 1152921504606s")
+  with_tool(() => {
+    longest = [entry("Cod", "1 m", 4, 1, hold("1152921504606s"))]
+    expect run_on(longest, options).stdout.contains("Running time: 1152921504606.0s")
+
+    stderr = "krill: e.json: Orca: by here, the \"hold\" times make the film too long. "
+      + "It can run for about 36,000 years\n"
+    expect run_on(three_swimmers(hold("20000y"), [hold("20000y")]), "{options} --out film")
+      == CommandResult { exit_code: 2, stderr }
+    expect read_file("film/frame-000001.svg") is none
+  })
+}

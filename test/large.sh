@@ -52,3 +52,26 @@ awk 'BEGIN {
 "$PROGRAM" compared.json > plan
 [ "$(grep -c ', frames ' plan)" = 20000 ]
 grep -qF 'About 9.9×10⁹⁹ times the size of Least.' plan
+
+# Then 10,000 holds. The longest that can be written would overflow a count of frames together.
+held_for() {
+  awk -v hold="$1" 'BEGIN {
+    printf "{\"objects\": ["
+    for (i = 1; i <= 10000; i++) {
+      printf "%s{\"name\": \"Thing %d\", \"size\": \"%d m\",", (i > 1 ? "," : ""), i, i
+      printf "\"outline\": \"M0 0h3v1z\", \"hold\": \"%s\"}\n", hold
+    }
+    print "]}"
+  }' > held.json
+}
+
+held_for 7.5s
+"$PROGRAM" held.json --fps 1000 --time 100h > plan
+[ "$(grep -c ' 7\.5s  [0-9]*-' plan)" = 9999 ]
+grep -qF 'in 360,000,000 frames' plan
+
+held_for 36000y
+code=0
+"$PROGRAM" held.json --fps 1000 > plan 2> err || code=$?
+[ "$code" = 2 ]
+grep -qF 'Thing 2: by here, the "hold" times make the film too long' err

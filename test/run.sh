@@ -36,3 +36,8 @@ expect_text out usage
 expect_exit 0 "$PROGRAM" "$(dirname "$0")/languages.json" --fps 2 --out languages
 cat out languages/*.svg | cksum > checksum
 expect_text checksum '520202871 897060'
+
+# The ocean has no holds. The checksum is of its stretched film, from before there were any.
+expect_exit 0 "$PROGRAM" "$(dirname "$0")/../examples/ocean.json" --fps 1 --time 4m --out ocean
+cat out ocean/*.svg | cksum > checksum
+expect_text checksum '2023096929 4714891'

@@ -3,7 +3,7 @@ import ./camera { View }
 import ./captions { Page }
 import ./exhibit { Exhibit, ExhibitError, Object }
 import ./layout { Stop }
-import ./pace { Pace, is_time_to_read, share_out }
+import ./pace { Pace, is_time_to_read, lasts_for, share_out }
 
 // The frames for which a page is fully shown. Fading in and out takes none of them.
 pub data Reading { page: Page, frames: Size }
@@ -37,6 +37,32 @@ pub spec fn length(scene: Scene) -> Int {
   scene.approach_frames + scene.readings.sum(reading => reading.frames)
 }
 
+spec fn caption_frames(scene: Scene) -> Int { scene.readings.sum(reading => reading.frames) }
+
+// The narrator's clip isn't cut off.
+spec fn covers_hold(scene: Scene, pace: Pace) -> Bool {
+  if scene.object.hold is some(time) { lasts_for(pace, caption_frames(scene), time) }
+}
+
+// No page could lose a frame and still be read.
+spec fn is_briefest(scene: Scene, pace: Pace) -> Bool {
+  every reading in scene.readings {
+    not is_time_to_read(pace, reading.frames - 1, reading.page.characters)
+  }
+}
+
+// A held caption is up for no longer than its hold or its reading takes.
+spec fn ends_with_hold(scene: Scene, pace: Pace) -> Bool {
+  if scene.object.hold is some(time) {
+    not lasts_for(pace, caption_frames(scene) - 1, time) or is_briefest(scene, pace)
+  }
+}
+
+// This scene is the last, and takes any spare time because every object is held.
+spec fn is_final_rest(scenes: [Scene], at: Int) -> Bool {
+  at == scenes.size - 1 and every scene in scenes { scene.object.hold is not none }
+}
+
 // The object's longest side is under this many of the screen's 1,280 pixels as its caption ends.
 spec fn ends_shorter_than(scene: Scene, pixels: F64) -> Bool {
   (place, view) = (scene.stop.place, scene.stop.departure)
@@ -54,6 +80,8 @@ pub type Film {
   }
   claim every scene in @scenes { is_readable(scene, @pace) }
   claim every scene in @scenes { shows_every_comparison(scene) }
+  claim every scene in @scenes { covers_hold(scene, @pace) }
+  claim every i, scene in @scenes { ends_with_hold(scene, @pace) or is_final_rest(@scenes, i) }
   claim every scene in @scenes { layout.is_place_for(scene.stop.place, scene.object) }
   claim every scene in @scenes { layout.drifts_outward(scene.stop) }
   claim every i in 1..@scenes.size { layout.follows(@scenes[i].stop, @scenes[i - 1].stop) }
@@ -68,6 +96,7 @@ pub data TooShort { shortest: Duration }
 pub fn Film.shortest(exhibit: Exhibit, pace: Pace) -> Film {
   claim result.pace == pace and result.scenes.size == exhibit.objects.size
   claim every i, scene in result.scenes { identical(scene.object, exhibit.objects[i]) }
+  claim every scene in result.scenes { ends_with_hold(scene, pace) }
 
   stops = layout.arrange(exhibit.objects)
   var scenes = List<Scene>()
@@ -171,7 +200,16 @@ pub fn Film.stretch_to(edit self, time: Duration) {
   }
 
   claim @pace == old @pace and @scenes.size == (old @scenes).size
-  claim every i, scene in @scenes { is_lengthened(scene, (old @scenes)[i]) }
+  claim every i, scene in @scenes {
+    before = (old @scenes)[i]
+    if before.object.hold is none {
+      is_lengthened(scene, before)
+    } else if is_final_rest(old @scenes, i) {
+      is_retimed(scene, before) and caption_frames(scene) >= caption_frames(before)
+    } else {
+      identical(scene, before)
+    }
+  }
 
   spare = @pace.frames_within(time) - @frames()
   if spare < 0 { fail TooShort { shortest: @pace.time_for(@frames()) } }
@@ -189,17 +227,22 @@ pub fn Film.stretch_to(edit self, time: Duration) {
   @scenes = scenes
 }
 
-// Nothing differs but that pages may be shown for longer.
-spec fn is_lengthened(after: Scene, before: Scene) -> Bool {
+// Nothing differs but how long the pages are shown for.
+spec fn is_retimed(after: Scene, before: Scene) -> Bool {
   identical(after, Scene { ..before, readings: after.readings })
     and after.readings.size == before.readings.size
-    and every i, reading in after.readings {
-      reading.page == before.readings[i].page and reading.frames >= before.readings[i].frames
-    }
+    and every i, reading in after.readings { reading.page == before.readings[i].page }
+}
+
+// Nothing differs but that pages may be shown for longer.
+spec fn is_lengthened(after: Scene, before: Scene) -> Bool {
+  is_retimed(after, before)
+    and every i, reading in after.readings { reading.frames >= before.readings[i].frames }
 }
 
 fn Scene.lengthened(take self, spare: Int) -> Scene {
   claim is_lengthened(result, self) and length(result) == length(self) + spare
+  claim if spare == 0 { identical(result, self) }
 
   shares = share_out(spare, @readings.map(reading => reading.frames))
   var longer = List<Reading>()
@@ -213,6 +256,14 @@ fn Scene.lengthened(take self, spare: Int) -> Scene {
 // Shares the frames among the pages, in proportion to their reading times. If there are too few to
 // read the pages in, each still gets its reading time.
 fn Scene.hold_for(edit self, frames: Int, pace: Pace) {
+  claim is_retimed(self, old self)
+  claim if is_readable(old self, pace) { is_readable(self, pace) }
+  claim caption_frames(self) == frames
+    or (caption_frames(self) > frames and is_briefest(self, pace))
+  claim if is_readable(old self, pace) and frames >= caption_frames(old self) {
+    caption_frames(self) == frames
+  }
+
   @readings = @readings.map(reading => Reading.briefest(reading.page, pace))
   if frames > @reading_frames() { self = @lengthened(frames - @reading_frames()) }
 }

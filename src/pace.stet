@@ -31,8 +31,14 @@ pub fn Pace.frames_within(self, time: Duration) -> Int {
   time.micros().mul_div(@frame_rate, 1_000_000, :floor) else panic("the result is the smaller")
 }
 
+pub spec fn lasts_for(pace: Pace, frames: Int, time: Duration) -> Bool {
+  frames * 1_000_000 >= time.micros() * pace.frame_rate
+}
+
 // Returns the fewest frames that last for all of a time.
 pub fn Pace.frames_to_cover(self, time: Duration) -> Int {
+  claim lasts_for(self, result, time) and not lasts_for(self, result - 1, time)
+
   time.micros().mul_div(@frame_rate, 1_000_000, :ceiling) else panic("the result is the smaller")
 }
 
@@ -44,6 +50,9 @@ pub fn share_out(spare: Int, weights: [Int]) -> List<Int> {
   require spare >= 0, weights.sum() > 0, every weight in weights { weight >= 0 }
   claim result.size == weights.size and result.sum() == spare
   claim every share in result { share >= 0 }
+  claim every at, weight in weights {
+    if weight == 0 { result[at] == 0 }
+  }
 
   whole = weights.sum()
   var shares = List<Int>(), weighed = 0, given = 0

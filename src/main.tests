@@ -935,3 +935,37 @@ test "holds are timed exactly up to the longest running time, and refused beyond
     expect read_file("film/frame-000001.svg") is none
   })
 }
+
+fn caption_in(number: Int) -> List<Text> {
+  saved_frame(number).caption_lines().map(line => copy line.text)
+}
+
+test "a number in Japanese text goes whole to the next page" with scenarios {
+  set_time_limit(120s)
+  before = "シロナガスクジラは地球の歴史上もっとも大きな動物で、夏のあいだは南極の海でオキアミを食べて暮らしています。"
+    + "その体の長さと同じになるまでオキアミを一列に並べると、約"
+  compare = "\"compare\": [\{\"with\": \"Krill\", \"text\": \"{before}\{times}匹になります。\"}]"
+  entries = [entry("Krill", "6 cm", 4, 1), entry("Whale", "30 m", 4, 1, compare)]
+  stdout = """
+    Object  Size  Caption at    For  Frames
+    Krill   6 cm        0.0s   1.7s  1-39
+    Whale   30 m        4.5s  15.7s  109-484
+    Running time: 20.2s, in 484 frames at 24 a second.
+
+    1 gap, where an object is more than 10 times the size of the one before it:
+    After  Before  Jump  Add objects of about
+    Krill  Whale   ×500  48 cm, 3.8 m
+
+    Comparisons:
+    Whale, frames 148-484, copies too small: {before}500匹になります。
+
+    Krill is too small to see beside Whale.
+
+    """
+  with_tool(() => {
+    result = run_on(entries, "--out film")
+    expect caption_in(148).join("") == before
+    expect caption_in(484) == ["500匹になります。"]
+    expect result == CommandResult { stdout }
+  })
+}

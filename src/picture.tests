@@ -149,10 +149,6 @@ test "an object is wholly visible for its caption's reading time" (
   }
 }
 
-fn caption_lines(frame: Frame) -> List<Mark> {
-  frame.part("/caption").filter(mark => mark.kind == :text and mark.style.font_size == 24.0)
-}
-
 test "every word of a caption and its comparisons is drawn, for long enough to read its page" (
   sketches: Sketches,
   spare: Spare?,
@@ -162,7 +158,7 @@ test "every word of a caption and its comparisons is drawn, for long enough to r
   for thing in exhibit.objects {
     drawn = frames
       .filter(frame => frame.headline == thing.name)
-      .map(frame => caption_lines(frame).map(line => line.text).join(" "))
+      .map(frame => frame.caption_lines().map(line => line.text).join(" "))
     pages = Set.of(drawn).keys()
     listed = sketch_of(thing.name, sketches).listed_comparisons(sketches)
     expect pages.join(" ") == ([copy thing.caption] + listed.map(each => copy each.text)).join(" ")
@@ -184,7 +180,7 @@ test "a comparison reads in its own direction, whichever way the caption does" {
   }
 
   frames = frames_of(Exhibit.new("", [object("1 m"), larger]))
-  expect Set.of(frames.flat_map(frame => caption_lines(frame).map(line => line.text))).keys()
+  expect Set.of(frames.flat_map(frame => frame.caption_lines().map(line => line.text))).keys()
     == drawn
 }
 
@@ -255,7 +251,7 @@ fn expect_true_comparisons(sketches: Sketches, spare: Spare?) -> Int {
   for at, thing in exhibit.objects {
     sketch = sketch_of(thing.name, sketches)
     for frame in frames.filter(each => each.headline == thing.name) {
-      line = caption_lines(frame).first()?.text else ""
+      line = frame.caption_lines().first()?.text else ""
       listed = sketch.listed_comparisons(sketches)
         .first_where(each => line.starts_with("c") and each.text.contains(line))
       some(comparison) = listed else {
@@ -307,7 +303,7 @@ test "copies look like their original, and fade out with their words" {
   exhibit = Exhibit.new("", pair_compared(smaller, object("30 m")) + [object("90 m")])
   frames = frames_of(exhibit)
   for frame in frames {
-    words = caption_lines(frame).first_where(line => line.text == "Big.")
+    words = frame.caption_lines().first_where(line => line.text == "Big.")
     expect frame.copies().size == if words is none { 0 } else { 4 }
     for mark in frame.part("/copies") {
       original = frame.object("Orca")?.marks[0] else panic("it's the neighbor")

@@ -49,6 +49,10 @@ pub fn Frame.read(svg: Str) -> Frame {
 
 pub fn Frame.part(self, part: Str) -> List<Mark> { @marks.filter(mark => mark.style.part == part) }
 
+pub fn Frame.caption_lines(self) -> List<Mark> {
+  @part("/caption").filter(mark => mark.kind == :text and mark.style.font_size == 24.0)
+}
+
 pub fn Frame.copies(self) -> List<Seen> {
   @part("/copies").chunks_by(mark => mark.style.copy_number).map(parts => Seen.of(parts))
 }

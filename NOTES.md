@@ -24,6 +24,7 @@
 13. Making the film longer never changes how long a held object is up, except for the last when all
     are held.
 14. An exhibit without holds gives the same plan and frames as it did before there were any.
+15. A number that fits on a line is never split between lines or pages.
 
 An object's comparisons count as its caption in every rule. Copies don't count as objects for order
 or overlap.
@@ -50,6 +51,8 @@ or overlap.
 - A color can't be transparent.
 - A caption of more than two lines is shown as several pages, each for its own reading time. A name
   or a title that's too long for its line is set smaller.
+- Each comma or point in a number, ordinary or full-width, has a digit on both sides, and a power has
+  raised digits. So 1...5, 10^15 and 1.6 × 10¹⁵ with plain spaces are each two numbers.
 - A name, a caption or a title reads in the direction of its first letter, so Hebrew and Arabic go
   from right to left. Captions are still set against the left margin.
 - A move takes 1.2 seconds, plus the square root of the number of powers of ten that it crosses.

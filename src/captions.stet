@@ -1,6 +1,7 @@
 // Fits captions on the screen, and says how much there is to read.
 import unicode
 import unicode/wrapping
+import ./breaks
 import ./camera
 import ./exhibit { Object }
 
@@ -49,25 +50,29 @@ fn wrap(caption: Str) -> List<Text> {
   if caption.is_empty() { return [] }
   wrapping
     .at_spaces(caption, line_width, text => text_width(text, font_size))
-    .flat_map(line => break_anywhere(line))
+    .flat_map(line => break_word(line))
 }
 
 // Breaks a line that has no spaces to break at. One that fits is returned whole.
-fn break_anywhere(line: Str) -> List<Text> {
+fn break_word(line: Str) -> List<Text> {
+  if fits(line) { return [line] }
+
   var lines: List<Text> = [""], used = 0.0
-  for grapheme in unicode.graphemes(line) {
-    width = text_width(grapheme, font_size)
+  for piece in breaks.pieces(line, fits) {
+    width = text_width(piece, font_size)
     if used + width > line_width {
       lines.push("")
       used = 0.0
     }
 
-    lines[lines.size - 1].add(grapheme)
+    lines[lines.size - 1].add(piece)
     used += width
   }
 
   lines
 }
+
+fn fits(text: Str) -> Bool { text_width(text, font_size) <= line_width }
 
 // Returns the preferred font size, or a smaller one if a line would be too wide in it.
 pub fn size_to_fit(line: Str, preferred: F64, width: F64 = line_width) -> F64 {

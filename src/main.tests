@@ -969,3 +969,57 @@ test "a number in Japanese text goes whole to the next page" with scenarios {
     expect result == CommandResult { stdout }
   })
 }
+
+test "a number with no-break spaces goes whole to the next page" with scenarios {
+  before =
+    "La baleine bleue est le plus grand animal connu. Elle passe l'été dans les eaux froides "
+      + "de l'Antarctique, où elle filtre l'eau de mer avec ses fanons et avale chaque jour environ"
+  after = "40\u{a0}000\u{a0}000 de crevettes."
+  entries = [entry("Baleine", "30 m", 4, 1, "\"caption\": \"{before} {after}\"")]
+  stdout = """
+    Object   Size  Caption at    For  Frames
+    Baleine  30 m        0.0s  16.2s  1-162
+    Running time: 16.2s, in 162 frames at 10 a second.
+
+    No gaps: no object is more than 10 times the size of the one before it.
+
+    """
+  with_tool(() => {
+    result = run_on(entries, "--fps 10 --out film")
+    expect caption_in(162) == [after]
+    expect caption_in(1).join(" ") == before
+    expect result == CommandResult { stdout }
+  })
+}
+
+test "no-break spaces reach the plan and the frames, and match plain ones in a name"
+    with scenarios {
+  name = "Diver\u{a0}No.\u{a0}1"
+  (hebrew, french) = ("הוא שוקל 150\u{a0}000 קילוגרם.", "Elle pèse 150\u{202f}000\u{a0}kg.")
+  compare = [hebrew, french].map(text => "\{\"with\": \"diver no. 1\", \"text\": \"{text}\"}")
+  entries = [
+    entry(name, "4 m", 4, 1),
+    entry("Whale", "30 m", 4, 1, "\"compare\": [{compare.join(", ")}]"),
+  ]
+  stdout = """
+    Object       Size  Caption at   For  Frames
+    {name}  4 m         0.0s  2.0s  1-47
+    Whale        30 m        4.2s  6.8s  101-261
+    Running time: 10.9s, in 261 frames at 24 a second.
+
+    No gaps: no object is more than 10 times the size of the one before it.
+
+    Comparisons:
+    Whale, frames 140-203, copies drawn: {hebrew}
+    Whale, frames 204-261, copies drawn: {french}
+
+    """
+  with_tool(() => {
+    result = run_on(entries, "--out film")
+    expect caption_in(140) == ["\u{2067}{hebrew}\u{2069}"]
+    expect caption_in(204) == [french]
+    expect saved_frame(1).headline == name
+    expect saved_frame(261).marks.any(mark => mark.text == "{name}, 4 m")
+    expect result == CommandResult { stdout }
+  })
+}

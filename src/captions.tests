@@ -26,7 +26,7 @@ test "each comparison starts a new page, after the caption's or the name's" {
   expect found[3] == Page { lines: ["Big."], characters: 4, comparison: 1 }
 }
 
-type Piece = word | space | long_word | chinese
+type Piece = word | space | long_word | chinese | digits | no_break
 
 test "nothing is lost from a caption, and every line fits" (pieces: List<Piece>) {
   caption = pieces
@@ -35,6 +35,8 @@ test "nothing is lost from a caption, and every line fits" (pieces: List<Piece>)
       :space => " a"
       :long_word => "W".repeat(30)
       :chinese => "磷虾".repeat(9)
+      :digits => "1234567890".repeat(3)
+      :no_break => "\u{a0}"
     })
     .join("")
 
@@ -55,11 +57,11 @@ fn lines_of(text: Str) -> List<Text> {
 fn fits_a_line(text: Str) -> Bool { text_width(text, 24.0) <= 1120.0 }
 
 // Fills each line with as many of the pieces as it can hold.
-fn filled_lines(pieces: [Text]) -> List<Text> {
+fn filled_lines(pieces: [Text], separator: Str = "") -> List<Text> {
   var lines = List<Text>()
   for piece in pieces {
-    if lines.last() is some(line) and fits_a_line("{line}{piece}") {
-      lines[lines.size - 1].add(piece)
+    if lines.last() is some(line) and fits_a_line("{line}{separator}{piece}") {
+      lines[lines.size - 1].add(separator + piece)
     } else {
       lines.push(piece)
     }
@@ -140,4 +142,68 @@ test "numbers that are only next to each other can go on different lines" {
 test "only a number that's wider than a whole line is cut" {
   expect lines_of("約{"7".repeat(82)}") == ["約", "7".repeat(82)]
   expect lines_of("約{"7".repeat(83)}") == ["約{"7".repeat(80)}", "777"]
+}
+
+table NoBreak | space: Str {
+  ordinary    | "\u{a0}"
+  figure      | "\u{2007}"
+  narrow      | "\u{202f}"
+}
+
+test "a no-break space is one character to read, and as wide as a space or a digit" {
+  (space, like) = each(("\u{a0}", " "), ("\u{202f}", " "), ("\u{2007}", "0"))
+  expect pages(object("6 cm", caption: "40{space}000"))[0].characters == 15
+  expect text_width(space, 24.0) == text_width(like, 24.0)
+}
+
+table Joinable | text: Str {
+  group        | "000"
+  decimal      | "１．５"
+  word         | "krill"
+  kanji        | "匹"
+}
+
+type Links = List<(NoBreak, Joinable)> where 1 <= it.size <= 6
+
+data Phrase { first: Joinable, links: Links }
+
+fn Phrase.written(self) -> Text {
+  @first.text + @links.map(((no_break, part)) => no_break.space + part.text).join("")
+}
+
+test "what no-break spaces join stays on one line, in text with or without other spaces" (
+  parts: List<(Filler, Phrase)>,
+  has_spaces: Bool,
+) {
+  var pieces = List<Text>()
+  for (filler, phrase) in parts {
+    pieces.append(List.filled<Text>(filler, if has_spaces { "a" } else { "約" }))
+    pieces.push(phrase.written())
+  }
+
+  separator = if has_spaces { " " } else { "" }
+  expect lines_of(pieces.join(separator)) == filled_lines(pieces, separator)
+}
+
+test "a sentence of no-break spaces breaks after one, and not inside a word or a number" {
+  space = each(NoBreak.all).space
+  for before in 40..80 {
+    words =
+      List.filled<Text>(before, "i") + ["environ", "40{space}000{space}000", "de", "crevettes"]
+    pieces = (words + words).map(word => word + space) + ["Fin."]
+    expect lines_of(pieces.join("")) == filled_lines(pieces)
+  }
+}
+
+test "a number with no-break spaces is whole inside a word that's too wide" {
+  number = "40\u{a0}000\u{202f}000"
+  for before in 50..80 {
+    pieces = List.filled<Text>(before, "ก") + [number] + List.filled<Text>(70, "ก")
+    expect lines_of(pieces.join("")) == filled_lines(pieces)
+  }
+}
+
+test "a number with no-break spaces that's wider than a line breaks between its groups" {
+  lines = lines_of(List.filled(40, "123").join("\u{a0}"))
+  expect lines.map(line => line.count("123")) == [23, 17]
 }

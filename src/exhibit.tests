@@ -244,3 +244,44 @@ test "an outline is refused for its first stray dot, and for no other" (
 fn pair(point: (Int, Int), exponent: Exponent) -> Text {
   "{F64.from_decimal(point.0, exponent)}, {F64.from_decimal(point.1, exponent)}"
 }
+
+table Space | typed: Str | is_no_break: Bool {
+  plain     | " "        | false
+  line_feed | "\n"       | false
+  thin      | "\u{2009}" | false
+  wide      | "\u{3000}" | false
+  no_break  | "\u{a0}"   | true
+  figure    | "\u{2007}" | true
+  narrow    | "\u{202f}" | true
+}
+
+type Spaces = List<Space> where it.size <= 3
+
+fn typed(spaces: [Space]) -> Text { spaces.map(space => space.typed).join("") }
+
+test "a lone no-break space is kept in all of the curator's words, and other spacing is tidied" (
+  before: Spaces,
+  between: List<Spaces>,
+  after: Spaces,
+) {
+  var written = "{typed(before)}é", tidy = "é", plain = "É"
+  for spaces in between {
+    written.add("{typed(spaces)}7")
+    plain.add(if spaces.is_empty() { "7" } else { " 7" })
+    tidy.add(match spaces {
+      [] => "7"
+      [only] if only.is_no_break => "{only.typed}7"
+      else => " 7"
+    })
+  }
+
+  written.add(typed(after))
+  compare = [comparison(plain, text: written), comparison(written)]
+  objects = [entry(written, "1 m"), Entry { ..entry("Cod", "2 m"), caption: written, compare }]
+  exhibit = Exhibit.parse(json.encode(Listing { title: written, objects }))
+  cod = exhibit.objects[1]
+  expect exhibit.title == tidy and exhibit.objects[0].name == tidy and cod.caption == tidy
+  expect cod.comparisons.map(each => copy each.words) == [tidy, "About 2 times the size of {tidy}."]
+
+  expect parse_entries([entry(written, "1 m"), entry(plain, "2 m")]) fails ExhibitError { .. }
+}

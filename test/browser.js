@@ -1,5 +1,5 @@
 // browser.sh runs this in Chromium, beside the ocean example's plan and its film, which has 480
-// frames at 2 a second, and those of languages.json. The verdict is left as the page's text.
+// frames at 2 a second, and those of its other exhibits. The verdict is left as the page's text.
 const [width, height] = [1920, 1080];
 const unitMeters = { "µm": 1e-6, um: 1e-6, mm: 1e-3, cm: 1e-2, m: 1, km: 1e3, nm: 1e-9 };
 
@@ -173,11 +173,15 @@ function asOnAPage(line, whole = line) {
   });
 }
 
-function expectOrder(element, expected) {
-  const drawn = leftToRight(element.textContent, at => {
+function asDrawn(element) {
+  return leftToRight(element.textContent, at => {
     const box = element.getExtentOfChar(at);
     return box.x + box.width / 2;
   });
+}
+
+function expectOrder(element, expected) {
+  const drawn = asDrawn(element);
   expect(drawn === expected, `"${drawn}" is drawn in place of "${expected}"`);
 }
 
@@ -203,6 +207,18 @@ function checkLanguages() {
       expectOrder(svg.querySelector(".neighbor text"), expected);
     }
   }
+}
+
+// All of the Hebrew in numbers.json has 123 456 789, with each kind of no-break space in turn.
+function checkNumbers() {
+  const plan = read("numbers.txt");
+  const frames = plan.match(/\d+-\d+/g);
+  const texts = frames.flatMap(range => {
+    const lines = [...showLastFrame("numbers", range).querySelectorAll("text")];
+    return lines.filter(line => /[א-ת]/.test(line.textContent)).map(asDrawn);
+  });
+  expect(texts.length === 19, `there are ${texts.length} lines of Hebrew`);
+  for (const drawn of texts) expect(drawn.includes("123456789"), `a number is drawn as "${drawn}"`);
 }
 
 // The page gets a clock that only moves when this moves it.
@@ -247,7 +263,7 @@ async function checkPlayer() {
   await expectAfter(2, 304);
 }
 
-checkFrames().then(checkCopies).then(checkLanguages).then(checkPlayer).then(
+checkFrames().then(checkCopies).then(checkLanguages).then(checkNumbers).then(checkPlayer).then(
   () => { document.body.textContent = "All checks passed"; },
   error => { document.body.textContent = `Failed: ${error.message}`; },
 );

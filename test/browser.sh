@@ -1,6 +1,6 @@
 #!/bin/sh
-# Saves the ocean example and an exhibit in several languages, and has Chromium look at their frames
-# and work the player. The checks are in browser.js.
+# Saves the ocean example and some other exhibits, and has Chromium look at their frames and
+# work the player. The checks are in browser.js.
 set -eu
 
 browser=$(command -v chromium || command -v chromium-browser || command -v google-chrome) || {
@@ -12,6 +12,7 @@ here=$(dirname "$0")
 cp "$here/browser.js" "$here/languages.json" "$here/../examples/ocean.json" .
 "$PROGRAM" ocean.json --fps 2 --time 4m --out film > plan.txt
 "$PROGRAM" languages.json --fps 1 --out languages > languages.txt
+"$PROGRAM" "$here/numbers.json" --fps 1 --out numbers > numbers.txt
 echo '<!doctype html><meta charset="utf-8"><body><script src="browser.js"></script>' > checks.html
 
 HOME=$PWD "$browser" --headless ${STET_NO_BROWSER_SANDBOX:+--no-sandbox} --user-data-dir=profile \

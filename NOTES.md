@@ -53,6 +53,10 @@ or overlap.
   or a title that's too long for its line is set smaller.
 - Each comma or point in a number, ordinary or full-width, has a digit on both sides, and a power has
   raised digits. So 1...5, 10^15 and 1.6 × 10¹⁵ with plain spaces are each two numbers.
+- Two no-break spaces in a row count as spaces beside each other, and are tidied to one plain space.
+- A no-break space joins the words or numbers on each side. In a script without spaces, such as
+  Japanese or Thai, it joins just the nearest character or number. If what's joined is wider than a
+  line, it breaks after a no-break space, and at one between two digits only as a last resort.
 - A name, a caption or a title reads in the direction of its first letter, so Hebrew and Arabic go
   from right to left. Captions are still set against the left margin.
 - A move takes 1.2 seconds, plus the square root of the number of powers of ten that it crosses.

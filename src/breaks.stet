@@ -1,24 +1,71 @@
 // Where a word that's too wide for a line can be broken. In Japanese, that's a whole paragraph.
 import unicode
 
-// Returns the parts of a word that a line mustn't end inside. Each is a grapheme, or a number that
-// fits on a line.
-pub fn pieces(word: Str, fits: fn(Str) -> Bool) -> List<Str> {
-  tokens(word)
-    .flat_map(token => if fits(token) { [token] } else { unicode.graphemes(token).list() })
+pub fn is_no_break_space(text: Str) -> Bool { text is "\u{a0}" | "\u{2007}" | "\u{202f}" }
+
+// Returns the parts of a word that a line mustn't end inside. What belongs together is only taken
+// apart as far as it has to be to fit on a line.
+pub fn pieces(word: Str, fits: fn(Str) -> Bool) -> List<Text> {
+  var pieces = phrases(word)
+  for split in Split.all {
+    pieces = pieces.flat_map(piece => if fits(piece) { [piece] } else { split.parts_of(piece) })
+  }
+
+  pieces
 }
 
-// Splits text into whole numbers, and the graphemes between them.
-fn tokens(text: Str) -> List<Str> {
+// These go from the least harmful to the most.
+type Split = after_no_break_spaces | around_numbers | between_groups_of_digits | anywhere
+
+fn Split.parts_of(self, text: Str) -> List<Text> {
+  match self {
+    :after_no_break_spaces =>
+      runs(tokens(text), (left, _) => not is_no_break_space(left)).map(run => run.join(""))
+    :around_numbers => tokens(text)
+    :between_groups_of_digits => tokens(text, joins_groups: false)
+    :anywhere => unicode.graphemes(text).map(grapheme => copy grapheme)
+  }
+}
+
+// Splits text into the phrases that no-break spaces join, and the tokens between them. In a script
+// that has no spaces, a phrase only takes in the nearest character.
+fn phrases(text: Str) -> List<Text> {
+  runs(tokens(text), (left, right) => {
+    [left, right].any(is_no_break_space) or not [left, right].any(is_unspaced)
+  }).flat_map(run => if run.any(token => is_no_break_space(token)) { [run.join("")] } else { run })
+}
+
+// Chinese and Japanese characters are the wide ones, apart from full-width digits.
+fn is_unspaced(token: Str) -> Bool {
+  role_of(token) != :digit and token.chars.any(character => {
+    unicode.char_width(character) == 2
+      or unicode.script(character) is :thai | :lao | :khmer | :myanmar | :tibetan
+  })
+}
+
+fn runs(tokens: [Text], is_joined: fn(Str, Str) -> Bool) -> List<List<Text>> {
+  var runs = List<List<Text>>()
+  for at, token in tokens {
+    if at == 0 or not is_joined(tokens[at - 1], token) { runs.push([]) }
+    runs[runs.size - 1].push(token)
+  }
+
+  runs
+}
+
+// Splits text into whole numbers, and the graphemes between them. With `joins_groups`, a no-break
+// space between two digits is part of their number.
+pub fn tokens(text: Str, joins_groups: Bool = true) -> List<Text> {
   graphemes = unicode.graphemes(text).list()
-  roles = graphemes.map(role_of)
-  var tokens = List<Str>(), at = 0, offset = 0
+  roles = graphemes.map(grapheme => {
+    if joins_groups and is_no_break_space(grapheme) { Role.separator } else { role_of(grapheme) }
+  })
+
+  var tokens = List<Text>(), at = 0
   while at < graphemes.size {
     count = max(number_length(roles[at..]), 1)
-    size = graphemes[at..at + count].sum(grapheme => grapheme.size)
-    tokens.push(text[offset..offset + size])
+    tokens.push(graphemes[at..at + count].join(""))
     at += count
-    offset += size
   }
 
   tokens

@@ -90,6 +90,8 @@ fn sixteenths_wide(character: Char) -> Int {
     ' ' | '.' | ',' | '\'' | 'f' | 'i' | 'j' | 'l' | 't' | 'I' => 5
     'm' | 'w' | 'M' | 'W' | '@' | '%' | '—' | '…' => 16
     'a'..='z' | '0'..='9' => 9
+    '\u{a0}' | '\u{202f}' => 5
+    '\u{2007}' => 9  // A figure space is as wide as a digit.
     'A'..='Z' => 13
     else => match unicode.char_width(character) {
       0 => 0

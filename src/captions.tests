@@ -196,9 +196,10 @@ test "a sentence of no-break spaces breaks after one, and not inside a word or a
 }
 
 test "a number with no-break spaces is whole inside a word that's too wide" {
-  number = "40\u{a0}000\u{202f}000"
+  (letter, number) =
+    each(("ก", "40\u{a0}000\u{202f}000"), ("ก", "150\u{a0}kg"), ("é", "40\u{a0}000\u{202f}000"))
   for before in 50..80 {
-    pieces = List.filled<Text>(before, "ก") + [number] + List.filled<Text>(70, "ก")
+    pieces = List.filled<Text>(before, letter) + [number] + List.filled<Text>(70, letter)
     expect lines_of(pieces.join("")) == filled_lines(pieces)
   }
 }

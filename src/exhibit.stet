@@ -4,6 +4,7 @@ import colors { Color }
 import json { Json, RawJson }
 import scan
 import unicode
+import ./breaks
 import ./outline { Outline, OutlineError, StrayPoint }
 import ./real_size { RealSize }
 import ./wording
@@ -140,7 +141,7 @@ fn position_of(name: Str, compared: Object, positions: Map<Text, Size>) -> Size 
   )
 }
 
-fn name_key(name: Str) -> Text { unicode.name_key(single_spaced(name)) }
+fn name_key(name: Str) -> Text { unicode.name_key(unicode.words(name).join(" ")) }
 
 fn Entry.to_object(self, name: Str) -> Object {
   size = RealSize.parse(@size) catch e { fail mistake(name, e.message) }
@@ -182,4 +183,16 @@ fn mistake(name: Str, problem: Str) -> ExhibitError {
   ExhibitError { message: "{name}: {problem}" }
 }
 
-fn single_spaced(text: Str) -> Text { unicode.words(text).join(" ") }
+// A no-break space that's alone between two words is kept. Any other spacing there becomes a space.
+fn single_spaced(text: Str) -> Text {
+  var tidy = "", rest = unicode.trim_where(text, character => character.is_space())
+  while not rest.is_empty() {
+    (word, after_word) = unicode.split_prefix_where(rest, character => not character.is_space())
+    (gap, after_gap) = unicode.split_prefix_where(after_word, character => character.is_space())
+    tidy.add(word)
+    tidy.add(if gap.is_empty() or breaks.is_no_break_space(gap) { gap } else { " " })
+    rest = after_gap
+  }
+
+  tidy
+}

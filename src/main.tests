@@ -1023,3 +1023,42 @@ test "no-break spaces reach the plan and the frames, and match plain ones in a n
     expect result == CommandResult { stdout }
   })
 }
+
+fn run_on_orca(outline: Str, options: Str = "") -> CommandResult {
+  write_exhibit("e.json", [("Diver", "2 m long", "M0 0h4v1h-4z"), ("Orca", "8 m long", outline)])
+  run_command("e.json {options}")
+}
+
+test "an arc that ends where a relative step left it doesn't shrink its object" with scenarios {
+  stdout = """
+    Object  Size      Caption at   For  Frames
+    Diver   2 m long        0.0s  1.9s  1-45
+    Orca    8 m long        4.0s  1.9s  96-139
+    Running time: 5.8s, in 139 frames at 24 a second.
+
+    No gaps: no object is more than 10 times the size of the one before it.
+
+    """
+  with_tool(() => {
+    result = run_on_orca("M0 0H10V4H0Z M0.1 2 h0.2 A20 20 0 1 0 0.3 2", "--out film")
+    [diver, orca] = saved_frame(139).objects else panic("both are in view")
+    expect (orca.marks[0].bounds().width() / diver.box.width()).is_near(4.0, 1e-6)
+    expect (orca.box.height() / diver.box.width()).is_near(1.6, 1e-6)
+    expect result == CommandResult { stdout }
+  })
+}
+
+test "an arc that ends just beside its start is nearly a whole circle" with scenarios {
+  stdout = """
+    Object  Size      Caption at   For  Frames
+    Diver   2 m long        0.0s  1.9s  1-45
+    Orca    8 m long        4.2s  1.9s  100-143
+    Running time: 6.0s, in 143 frames at 24 a second.
+
+    No gaps: no object is more than 10 times the size of the one before it.
+
+    """
+  with_tool(() => {
+    expect run_on_orca("M0 0H10V4H0Z M0.1 2 h0.2 A20 20 0 1 0 0.3001 2") == CommandResult { stdout }
+  })
+}

@@ -37,3 +37,104 @@ test "a mistake is reported where it is" {
   expect parse("M0 0 h1 z 5") fails scan.ParseError { offset: 10, .. }
   expect parse("M0 0 A1 1 0 2 0 1 1") fails scan.ParseError { offset: 12, .. }
 }
+
+// Each command that can move the pen. END stands for the point that it goes to, and X or Y for one
+// coordinate of that.
+table Command | relative: Str {
+  move        | "m END"
+  line        | "l END"
+  more_lines  | "l0 0 END"
+  level       | "h X"
+  upright     | "v Y"
+  cubic       | "c0.1 0.2 0.3 0.4 END"
+  smooth      | "s0.1 0.7 END"
+  quadratic   | "q0.3 0.1 END"
+  mirrored    | "t END"
+  arc         | "a0.3 0.7 10 1 0 END"
+  close       | "z"
+}
+
+type Notation = plain | padded | scientific
+type Places = Int where 0 <= it <= 18
+
+// A step's coordinates are where it ends, as whole numbers of the last decimal place.
+data Step { command: Command, is_relative: Bool, x: i32, y: i32, notation: Notation }
+
+fn Notation.written(self, number: Int, places: Places) -> Text {
+  (whole, part) = (number.abs() / 10.pow(places), number.abs() % 10.pow(places))
+  decimals = if places == 0 { "" } else { part.zero_pad(places) }
+  match self {
+    :plain => "{if number < 0 { "-" } else { "" }}{whole}.{decimals}"
+    :padded => "{if number < 0 { "-" } else { "+" }}0{whole}.{decimals}00E+0"
+    :scientific => "{number}e-{places}"
+  }
+}
+
+// Returns the path data, and exactly where it leaves the pen.
+fn walk(steps: [Step], places: Places) -> (Text, Int, Int) {
+  var path = "M0 0", x = 0, y = 0, subpath_start = (0, 0)
+  for step in steps {
+    (end_x, end_y) = match step.command {
+      :level => (Int(step.x), y)
+      :upright => (x, Int(step.y))
+      :close => subpath_start
+      else => (Int(step.x), Int(step.y))
+    }
+
+    across = step.notation.written(if step.is_relative { end_x - x } else { end_x }, places)
+    down = step.notation.written(if step.is_relative { end_y - y } else { end_y }, places)
+    command = if step.is_relative {
+      step.command.relative
+    } else {
+      step.command.relative.upper_ascii()
+    }
+
+    path.add(command.replace("END", "X Y").replace("X", across).replace("Y", down))
+    x = end_x
+    y = end_y
+    if step.command is :move { subpath_start = (x, y) }
+  }
+
+  (path, x, y)
+}
+
+test "an arc that ends where it starts changes nothing, however its start was reached" (
+  steps: List<Step>,
+  places: Places,
+  notation: Notation,
+) {
+  (path, x, y) = walk(steps, places)
+  here = "{notation.written(x, places)} {notation.written(y, places)}"
+  for arc in ["A20 20 0 1 0 {here}", "A0 0 0 0 1 {here}", "a20 20 0 1 1 0 -0.0"] {
+    for rest in ["", "z", "l1 1", "s1 2 3 4", "t1 2"] {
+      expect parse("{path}{arc}{rest}") == parse("{path}{rest}")
+    }
+  }
+}
+
+test "an arc that ends one in the last place from its start is drawn" (
+  steps: List<Step>,
+  places: Places,
+  notation: Notation,
+) {
+  (path, x, y) = walk(steps, places)
+  for (end_x, end_y) in [(x + 1, y), (x, y - 1)] {
+    end = "{notation.written(end_x, places)} {notation.written(end_y, places)}"
+    circle = parse("{path}m0 0A20 20 0 1 0 {end}").last() else panic("it's drawn")
+    expect circle.any(curve => (curve.end - circle[0].start).length() > 39.0)
+  }
+}
+
+test "where an arc ends goes by every digit that's written" {
+  (path, end, is_drawn) = each<(Text, Text, Bool)>(
+    ("M0.10000000000000001 2h0.20000000000000001", "0.30000000000000002", false),
+    ("M.1{"0".repeat(400)}1 2h.2h-1e-402", ".3", false),
+    ("M0.1 2h0.2h1e-99999999999999999999h-10e-100000000000000000000", "0.3", false),
+    ("M0.1 2m1e20 0m-1e20 0h0.2h0e99999999999999999999", "0.3", false),
+    ("M0 2{"h0.1".repeat(50_000)}", "5e3", false),
+    ("M0 2{"h0.1".repeat(50_000)}", "5000.000000001", true),
+    ("M0.1 2h0.2", "0.3000000000000002", true),
+    ("M0.1 2h0.2", "-0.3", true),
+  )
+  expect (parse("{path}A20 20 0 1 0 {end} 2") != parse(path)) == is_drawn
+}

@@ -25,6 +25,7 @@
     are held.
 14. An exhibit without holds gives the same plan and frames as it did before there were any.
 15. A number that fits on a line is never split between lines or pages.
+16. An arc that ends where it starts never changes an object's drawing or size.
 
 An object's comparisons count as its caption in every rule. Copies don't count as objects for order
 or overlap.
@@ -47,7 +48,9 @@ or overlap.
   origin, and is at least 1e-9 wide and high. These keep the arithmetic finite.
 - In finding stray points, a distance under 1e-14 of an outline's coordinates is taken for rounding,
   with about 2e-16 more for each of its moves and curves.
-- An arc that ends where it starts draws nothing, so it isn't a dot.
+- An arc that ends where it starts isn't a dot. It's as if it weren't there, so an S or a T after it
+  carries on smoothly from the curve before it.
+- An arc whose ends differ only after about 16 digits may draw nothing too.
 - A color can't be transparent.
 - A caption of more than two lines is shown as several pages, each for its own reading time. A name
   or a title that's too long for its line is set smaller.

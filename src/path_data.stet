@@ -2,6 +2,7 @@
 import scan { Scanner }
 import vectors { vec2 }
 import ./curves { Arc, Curve, Point }
+import ./fingerprint { Fingerprint }
 
 // What's drawn without lifting the pen. A closed one ends where it starts.
 pub type Subpath = List<Curve>
@@ -9,9 +10,20 @@ pub type Subpath = List<Curve>
 // The command that drew the last curve, and its last control point, for S and T to mirror.
 type LastControl = cubic(Point) | quadratic(Point) | neither
 
+// Relative steps add rounding to `value`, but not to `as_written`.
+type Coordinate { value: F64 = 0.0, as_written: Fingerprint = fingerprint.zero }
+
+type Position { x: Coordinate = Coordinate {}, y: Coordinate = Coordinate {} }
+
+fn Position.point(self) -> Point { vec2(@x.value, @y.value) }
+
+fn Position.is_same_as_written(self, other: Position) -> Bool {
+  @x.as_written == other.x.as_written and @y.as_written == other.y.as_written
+}
+
 type Pen {
-  position: Point = vec2(0.0, 0.0),
-  subpath_start: Point = vec2(0.0, 0.0),
+  position: Position = Position {},
+  subpath_start: Position = Position {},
   last_control: LastControl = :neither,
   current: Subpath = [],
   finished: List<Subpath> = [],
@@ -49,58 +61,65 @@ fn repeated(letter: u8) -> u8? {
 }
 
 fn Pen.obey(edit self, letter: u8, edit scanner: Scanner) {
-  start = @position
-  origin = if letter is 'a'..='z' { start } else { vec2(0.0, 0.0) }
+  start = @position.point()
+  origin = if letter is 'a'..='z' { @position } else { Position {} }
   last_control = replace(edit @last_control, :neither)
   match letter.lower_ascii() {
     'm' => {
       @lift()
-      @position = origin + read_point(edit scanner)
+      @position = read_position(origin, edit scanner)
       @subpath_start = @position
     }
-    'l' => @line_to(origin + read_point(edit scanner))
-    'h' => @line_to(vec2(origin.x + read_number(edit scanner), start.y))
-    'v' => @line_to(vec2(start.x, origin.y + read_number(edit scanner)))
-    'c' => @finish_cubic(origin + read_point(edit scanner), origin, edit scanner)
+    'l' => @line_to(read_position(origin, edit scanner))
+    'h' => @line_to(Position { x: read_coordinate(origin.x, edit scanner), y: @position.y })
+    'v' => @line_to(Position { x: @position.x, y: read_coordinate(origin.y, edit scanner) })
+    'c' => @finish_cubic(origin.point() + read_point(edit scanner), origin, edit scanner)
     's' => {
       control = if last_control is :cubic(point) { start + (start - point) } else { start }
       @finish_cubic(control, origin, edit scanner)
     }
-    'q' => @finish_quadratic(origin + read_point(edit scanner), origin, edit scanner)
+    'q' => @finish_quadratic(origin.point() + read_point(edit scanner), origin, edit scanner)
     't' => {
       control = if last_control is :quadratic(point) { start + (start - point) } else { start }
       @finish_quadratic(control, origin, edit scanner)
     }
     'a' => {
       arc = read_arc(edit scanner)
-      @position = origin + read_point(edit scanner)
-      @current.append(arc.curves(start, @position))
+      end = read_position(origin, edit scanner)
+      if end.is_same_as_written(@position) {
+        @last_control = last_control  // It's as if the arc weren't there.
+      } else {
+        @current.append(arc.curves(start, end.point()))
+        @position = end
+      }
     }
     'z' => {
-      if start != @subpath_start { @line_to(@subpath_start) }
+      if start != @subpath_start.point() { @line_to(@subpath_start) }
+      @position = @subpath_start
       @lift()
     }
     else => panic("the caller checks that the letter is a command")
   }
 }
 
-fn Pen.line_to(edit self, end: Point) { @draw(Curve.line(@position, end)) }
+fn Pen.line_to(edit self, end: Position) { @draw(Curve.line(@position.point(), end.point()), end) }
 
-fn Pen.finish_cubic(edit self, first_control: Point, origin: Point, edit scanner: Scanner) {
-  second_control = origin + read_point(edit scanner)
-  end = origin + read_point(edit scanner)
-  @draw(Curve { start: @position, first_control, second_control, end })
+fn Pen.finish_cubic(edit self, first_control: Point, origin: Position, edit scanner: Scanner) {
+  second_control = origin.point() + read_point(edit scanner)
+  end = read_position(origin, edit scanner)
+  @draw(Curve { start: @position.point(), first_control, second_control, end: end.point() }, end)
   @last_control = :cubic(second_control)
 }
 
-fn Pen.finish_quadratic(edit self, control: Point, origin: Point, edit scanner: Scanner) {
-  @draw(Curve.quadratic(@position, control, origin + read_point(edit scanner)))
+fn Pen.finish_quadratic(edit self, control: Point, origin: Position, edit scanner: Scanner) {
+  end = read_position(origin, edit scanner)
+  @draw(Curve.quadratic(@position.point(), control, end.point()), end)
   @last_control = :quadratic(control)
 }
 
-fn Pen.draw(edit self, curve: Curve) {
+fn Pen.draw(edit self, curve: Curve, end: Position) {
   @current.push(curve)
-  @position = curve.end
+  @position = end
 }
 
 fn Pen.lift(edit self) {
@@ -130,6 +149,19 @@ fn skip_signed_digits(edit scanner: Scanner) {
 fn read_point(edit scanner: Scanner) -> Point {
   x = read_number(edit scanner)
   vec2(x, read_number(edit scanner))
+}
+
+fn read_coordinate(origin: Coordinate, edit scanner: Scanner) -> Coordinate {
+  scanner.skip_while(separators)
+  start = scanner.offset()
+  value = origin.value + read_number(edit scanner)
+  step = Fingerprint.of_number(scanner.text_since(start))
+  Coordinate { value, as_written: origin.as_written.plus(step) }
+}
+
+fn read_position(origin: Position, edit scanner: Scanner) -> Position {
+  x = read_coordinate(origin.x, edit scanner)
+  Position { x, y: read_coordinate(origin.y, edit scanner) }
 }
 
 fn read_arc(edit scanner: Scanner) -> Arc {

@@ -679,7 +679,7 @@ test "the plan says which rows have no room" with scenarios {
     Rope, frames 465-540, no room for copies: About 20 times the size of Raft.
     Rope, frames 541-617, copies drawn: About 2.2 times the size of Kelp.
     Mast, frames 791-867, no room for copies: About 2.7 times the size of Reef.
-    Mast, frames 868-941, copies drawn: About 3 times the size of Rope.
+    Mast, frames 868-941, copies too small: About 3 times the size of Rope.
 
     """
   with_tool(() => { expect run_on(entries) == CommandResult { stdout } })
@@ -1060,5 +1060,40 @@ test "an arc that ends just beside its start is nearly a whole circle" with scen
     """
   with_tool(() => {
     expect run_on_orca("M0 0H10V4H0Z M0.1 2 h0.2 A20 20 0 1 0 0.3001 2") == CommandResult { stdout }
+  })
+}
+
+test "a row that's too thin to see is left out, and the plan says so" with scenarios {
+  set_time_limit(120s)
+  sardine = "M0 10 Q30 -10 70 10 L85 0 V20 L70 10 Q30 30 0 10 Z"
+  compare = `"compare": [{"with": "Sardine"}, {"with": "Eel"}, {"with": "Cod"}]`
+  entries = [
+    "\{\"name\": \"Sardine\", \"size\": \"20 cm long\", \"outline\": \"{sardine}\"}",
+    entry("Eel", "1 m long", 100, 16),
+    entry("Cod", "1.1 m long", 100, 16),
+    entry("Barge", "80 m long", 80, 10, compare),
+  ]
+  stdout = """
+    Object   Size        Caption at    For  Frames
+    Sardine  20 cm long        0.0s   2.2s  1-52
+    Eel      1 m long          4.3s   1.8s  104-145
+    Cod      1.1 m long        7.8s   1.9s  186-230
+    Barge    80 m long        12.1s  11.6s  290-566
+    Running time: 23.6s, in 566 frames at 24 a second.
+
+    1 gap, where an object is more than 10 times the size of the one before it:
+    After  Before  Jump  Add objects of about
+    Cod    Barge   ×73   9.4 m
+
+    Comparisons:
+    Barge, frames 337-418, copies too small: About 400 times the size of Sardine.
+    Barge, frames 419-492, copies too small: About 80 times the size of Eel.
+    Barge, frames 493-566, copies drawn: About 73 times the size of Cod.
+
+    """
+  with_tool(() => {
+    expect run_on(entries, "--out film") == CommandResult { stdout }
+    expect [337, 418, 419, 492, 493, 566].map(number => saved_frame(number).copies().size)
+      == [0, 0, 0, 0, 73, 73]
   })
 }

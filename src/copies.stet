@@ -14,8 +14,24 @@ pub type Copies = drawn(Row) | too_small | no_room
 // then leave its copies with no room.
 const allowance = 1e-6
 
+// Both sides of the box are at least 2 of the screen's 1,280 pixels, allowing for rounding.
+spec fn is_large_enough(box: Place, view: View) -> Bool {
+  not (box.width / view.width * 1280.0 < 2.0 - 1e-6
+    or box.height / view.width * 1280.0 < 2.0 - 1e-6)
+}
+
 // `comparison` is a position among those of the object in `scenes[at]`.
 pub fn arrange(scenes: [Scene], at: Size, comparison: Size) -> Copies {
+  // No row is drawn whose copies end up too small, and no others are said to be.
+  claim {
+    smaller = scenes[scenes[at].object.comparisons[comparison].smaller]
+    (result is :too_small) == not is_large_enough(smaller.stop.place, scenes[at].stop.departure)
+  }
+
+  claim if result is :drawn(row) {
+    is_large_enough(scenes[row.original].stop.place, scenes[at].stop.departure)
+  }
+
   scene = scenes[at]
   original = scene.object.comparisons[comparison].smaller
   length = scene.stop.departure.pixels(scenes[original].object.size.meters)

@@ -38,6 +38,21 @@ test "copies are too small if their measured side ends under 2 pixels, however l
   expect copies_for([object("52.99 m tall", width, 1), tower]) is :too_small
 }
 
+test "copies are too small if they end under 2 pixels thick, in a level row or an upright one" {
+  larger = each(object(tower_size, 1, 9), object("9000 m wide", 1, 1))
+  is_copy_upright = each(false, true)
+  for (hundredths, is_drawn) in [(5300, true), (5299, false)] {
+    smaller = if is_copy_upright {
+      object("500 m tall", hundredths, 50_000)
+    } else {
+      object("500 m wide", 50_000, hundredths)
+    }
+
+    found = copies_for([smaller, larger])
+    expect if is_drawn { found is :drawn(_) } else { found is :too_small }
+  }
+}
+
 test "copies that are too small aren't said to have no room" {
   expect copies_for([object("1 m tall", 5000, 1), object(tower_size, 1, 9)]) is :too_small
 }

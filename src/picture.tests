@@ -5,8 +5,8 @@ import ./outline { Outline }
 import ./real_size { Direction }
 import ./report
 import ./samples {
-  Compared, Comparisons, Shape, Sketch, Sketches, as_typed, exhibit_of, object, plain_sketch,
-  sketch_of,
+  Compared, Comparisons, Digit, Edge, Shape, Sketch, Sketches, as_typed, exhibit_of, object,
+  plain_sketch, sketch_of,
 }
 import ./screening { Frame, Seen, Spare, brisk, frames_of }
 import ./viewer { Bounds, Mark }
@@ -225,6 +225,7 @@ fn expect_true_row(frame: Frame, seen: Seen, larger: Sketch, smaller: Sketch) {
       (box.left - row.left, box.width(), box.height())
     }
 
+    expect min(along, across) > 1.9999
     expect start.is_near(F64(index) * length, 0.01)
     expect (along / length).is_near(1.0, 1e-6) and (across / thickness).is_near(1.0, 1e-6)
     expect across.is_near(if is_upright { row.width() } else { row.height() }, 0.01)
@@ -291,6 +292,26 @@ test "every shape makes a true row, whichever sides were measured" {
   comparisons: Comparisons = [Compared { choice: 0, words: 1 }]
   larger = Sketch { ..plain_sketch, digit: 9, width, height, direction: side, comparisons }
   expect expect_true_comparisons([smaller, larger], none) > 0
+}
+
+// Few exhibits would have thin copies by chance.
+test "no copy that's drawn is under 2 pixels long or thick" (
+  shape: Shape,
+  sides: (Edge, Edge),
+  directions: (Direction, Direction),
+  digit: Digit,
+) {
+  smaller = Sketch {
+    ..plain_sketch,
+    shape,
+    width: sides.0,
+    height: sides.1,
+    direction: directions.0,
+  }
+
+  comparisons: Comparisons = [Compared { choice: 0, words: 1 }]
+  larger = Sketch { ..plain_sketch, digit, exponent: 1, direction: directions.1, comparisons }
+  _ = expect_true_comparisons([smaller, larger], none)
 }
 
 // The second object is compared with the first.

@@ -26,6 +26,7 @@
 14. An exhibit without holds gives the same plan and frames as it did before there were any.
 15. A number that fits on a line is never split between lines or pages.
 16. An arc that ends where it starts never changes an object's drawing or size.
+17. No copy under 2 pixels long or thick is reported as drawn.
 
 An object's comparisons count as its caption in every rule. Copies don't count as objects for order
 or overlap.
@@ -78,7 +79,8 @@ or overlap.
 - A row of copies starts at the object's left end, or at the floor. A quarter turn is clockwise.
 - If an outline's box is square, its longest side is the one that its own dimension line marks.
 - A row that just touches the neighbor's box, the screen's edge or the limit of 360 pixels has room,
-  and a copy of just 2 pixels is drawn. A millionth of a pixel is allowed for rounding.
+  and a copy with a side of just 2 pixels is drawn. A millionth of a pixel is allowed for rounding.
+  That goes by a whole copy, so the last can be cut off shorter.
 - Copies are drawn behind the object, and fade out with their words. While a level row is taller
   than its object, the line that marks the measured side moves above the row, along with the size.
 - A hold is read just as `--time` is, so it can't be negative, or finer than a microsecond. It has to

@@ -34,8 +34,10 @@ pub fn arrange(scenes: [Scene], at: Size, comparison: Size) -> Copies {
 
   scene = scenes[at]
   original = scene.object.comparisons[comparison].smaller
-  length = scene.stop.departure.pixels(scenes[original].object.size.meters)
-  if length < 2.0 - allowance { return :too_small }
+  box = scenes[original].stop.place
+  if [box.width, box.height].any(side => scene.stop.departure.pixels(side) < 2.0 - allowance) {
+    return :too_small
+  }
 
   row = row_along(scenes, at, original)
   if has_room(row.place, scenes[at - 1].stop.place, scene.stop.arrival) {

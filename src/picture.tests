@@ -338,7 +338,7 @@ test "copies look like their original, and fade out with their words" {
 }
 
 test "hundreds of detailed copies don't even triple a frame's size" {
-  outline = Outline.parse("M0 0{"q1 3 2 0".repeat(1000)}v900z")
+  outline = Outline.parse("M0 0{"q1 3 2 0".repeat(1000)}v1900z")
   exhibit =
     Exhibit.new("", pair_compared(Object { ..object("1 m"), outline }, object("400 m", 9, 1)))
   film = Film.shortest(exhibit, brisk)

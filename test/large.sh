@@ -29,7 +29,7 @@ fi
 awk 'BEGIN {
   printf "{\"objects\": [{\"name\": \"Coast\", \"size\": \"1 m\", \"outline\": \"M0 0"
   for (i = 0; i < 50000; i++) printf "q1 %d 2 0", i % 7 - 3
-  printf "v30000z\"}, {\"name\": \"Wall\", \"size\": \"400 m\", \"outline\": \"M0 0h9v1z\","
+  printf "v95000z\"}, {\"name\": \"Wall\", \"size\": \"400 m\", \"outline\": \"M0 0h9v1z\","
   print "\"compare\": [{\"with\": \"Coast\"}]}]}"
 }' > copies.json
 

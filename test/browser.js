@@ -35,12 +35,16 @@ async function pixelsOf(svg) {
   return pen.getImageData(0, 0, width, height).data;
 }
 
+async function pixelsWithout(element) {
+  element.style.display = "none";
+  const pixels = await pixelsOf(element.ownerSVGElement);
+  element.style.display = "";
+  return pixels;
+}
+
 // What can be seen of an element is the pixels that plainly change when it's taken away.
 async function inkOf(element, pixels, leastChange = 90) {
-  element.style.display = "none";
-  const without = await pixelsOf(element.ownerSVGElement);
-  element.style.display = "";
-
+  const without = await pixelsWithout(element);
   const ink = { spots: new Set(), left: width, top: height, right: 0, bottom: 0 };
   const change = at => Math.abs(pixels[at] - without[at]);
   for (let spot = 0; spot < width * height; spot++) {
@@ -147,6 +151,32 @@ async function checkCopies() {
       expect(Math.abs(offset) <= 3, `the row of "${line}" is off by ${offset} pixels`);
     }
   }
+}
+
+// Taking the element away has to change some pixel's red, green or blue by 50 in 255.
+async function expectVisible(element, name) {
+  const pixels = await pixelsOf(element.ownerSVGElement), without = await pixelsWithout(element);
+  let most = 0;
+  for (let at = 0; at < pixels.length; at++) most = Math.max(most, Math.abs(pixels[at] - without[at]));
+  expect(most >= 50, `${name} changes no pixel by more than ${most}`);
+}
+
+// Looks at the last frame of each caption, in a film that has no neighbor that's too small to see.
+async function checkNeighbors(folder) {
+  const plan = read(`${folder}.txt`);
+  expect(!plan.includes("too small to see"), `the plan in ${folder}.txt tells of a neighbor`);
+  const rows = plan.split("\nRunning time")[0].split("\n").slice(1);
+  for (let at = 1; at < rows.length; at++) {
+    const name = rows[at - 1].split("  ")[0];
+    const titles = [...showLastFrame(folder, rows[at]).querySelectorAll("title")];
+    await expectVisible(titles.find(each => each.textContent === name).parentNode, name);
+  }
+}
+
+async function checkSmallThings() {
+  await checkNeighbors("worm");
+  const frames = read("barge.txt").match(/(\d+-\d+), copies drawn: .* Cod/)[1];
+  await expectVisible(showLastFrame("barge", frames).querySelector(".copies"), "the row of cod");
 }
 
 // Returns the visible characters from left to right, given where the middle of each one is.
@@ -263,7 +293,16 @@ async function checkPlayer() {
   await expectAfter(2, 304);
 }
 
-checkFrames().then(checkCopies).then(checkLanguages).then(checkNumbers).then(checkPlayer).then(
+async function checkAll() {
+  await checkFrames();
+  await checkCopies();
+  await checkSmallThings();
+  checkLanguages();
+  checkNumbers();
+  await checkPlayer();
+}
+
+checkAll().then(
   () => { document.body.textContent = "All checks passed"; },
   error => { document.body.textContent = `Failed: ${error.message}`; },
 );

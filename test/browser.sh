@@ -13,6 +13,8 @@ cp "$here/browser.js" "$here/languages.json" "$here/../examples/ocean.json" .
 "$PROGRAM" ocean.json --fps 2 --time 4m --out film > plan.txt
 "$PROGRAM" languages.json --fps 1 --out languages > languages.txt
 "$PROGRAM" "$here/numbers.json" --fps 1 --out numbers > numbers.txt
+"$PROGRAM" "$here/worm.json" --out worm > worm.txt
+"$PROGRAM" "$here/barge.json" --out barge > barge.txt
 echo '<!doctype html><meta charset="utf-8"><body><script src="browser.js"></script>' > checks.html
 
 HOME=$PWD "$browser" --headless ${STET_NO_BROWSER_SANDBOX:+--no-sandbox} --user-data-dir=profile \

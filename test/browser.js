@@ -174,7 +174,7 @@ async function checkNeighbors(folder) {
 }
 
 async function checkSmallThings() {
-  await checkNeighbors("worm");
+  for (const folder of ["small-2", "small-7", "small-25", "worm"]) await checkNeighbors(folder);
   const frames = read("barge.txt").match(/(\d+-\d+), copies drawn: .* Cod/)[1];
   await expectVisible(showLastFrame("barge", frames).querySelector(".copies"), "the row of cod");
 }

@@ -20,10 +20,10 @@
 10. A comparison is true: its numbers follow from the stated sizes, and its copies are in true
     proportion and span exactly the measured side.
 11. Every comparison stays up for its reading time, or the running time is refused.
-12. An exhibit without comparisons gives the same plan and frames as it did before there were any.
+12. An exhibit without comparisons gives the same plan and frames as if there were no such feature.
 13. Making the film longer never changes how long a held object is up, except for the last when all
     are held.
-14. An exhibit without holds gives the same plan and frames as it did before there were any.
+14. An exhibit without holds gives the same plan and frames as if there were no such feature.
 15. A number that fits on a line is never split between lines or pages.
 16. An arc that ends where it starts never changes an object's drawing or size.
 17. No copy under 2 pixels long or thick is reported as drawn.
@@ -43,6 +43,9 @@ or overlap.
 - Objects of the same size keep the curator's order. Two can't have the same name, in any case.
 - An object is never enlarged to be seen. A speck gets a dashed ring, and a neighbor of under 2
   pixels, on a screen 1,280 wide, is labeled "too small to see".
+- Lines thin as an object or a copy shrinks, but stay at least 0.7 pixels wide until it's under 2
+  pixels long. So in the usual colors, a neighbor that I'm not told about changes some pixel of a
+  frame by at least 50 in 255.
 - An exhibit is refused if an object would be that small during its own caption, which only happens
   after an outline that's hundreds of times longer than the side that was measured.
 - Sizes go from 1e-50 m to 1e50 m, and can't have a comma. An outline stays within 1e9 of its

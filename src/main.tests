@@ -1097,3 +1097,27 @@ test "a row that's too thin to see is left out, and the plan says so" with scena
       == [0, 0, 0, 0, 73, 73]
   })
 }
+
+test "a neighbor of just over 2 pixels keeps its true size, and isn't called too small"
+    with scenarios {
+  stdout = """
+    Object  Size        Caption at   For  Frames
+    Worm    1 mm long         0.0s  1.9s  1-45
+    Fish    45 cm long        4.8s  2.0s  115-161
+    Running time: 6.8s, in 161 frames at 24 a second.
+
+    1 gap, where an object is more than 10 times the size of the one before it:
+    After  Before  Jump  Add objects of about
+    Worm   Fish    ×450  7.7 mm, 5.9 cm
+
+    """
+  with_tool(() => {
+    write_exhibit("e.json", [
+      ("Worm", "1 mm long", "M0 5q5-10 10 0t10 0t10 0t10 0"),
+      ("Fish", "45 cm long", "M0 10 Q30 -10 70 10 L85 0 V20 L70 10 Q30 30 0 10 Z"),
+    ])
+    expect run_command("e.json --out film") == CommandResult { stdout }
+    [worm, fish] = saved_frame(161).objects else panic("both are in view")
+    expect (fish.box.width() / worm.box.width()).is_near(450.0, 1e-3)
+  })
+}

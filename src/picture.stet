@@ -19,6 +19,9 @@ const bright = colors.rgb(0xee, 0xf6, 0xfa)
 // In Oklab, where black is 0 and white is 1. Pure red is just above this.
 const least_lightness = 0.62
 
+// In pixels. This is just over one of the 1,920 that a frame is saved at, so that even a dot shows.
+const least_visible_line = 0.7
+
 // For objects with no color of their own. Neighbors contrast.
 const palette = [
   colors.rgb(0x7f, 0xe0, 0xa8),
@@ -97,9 +100,11 @@ fn draw_object(film: Film, scene: Size, view: View) -> Html {
   draw_outline(object, scale, x, y, stroke, ink_of(film, scene), color_of(film, scene))
 }
 
-// The line thins as an object shrinks, or it would make a speck look larger than it is.
+// The line thins as an object shrinks, or it would make a speck look larger than it is. But until
+// the object is called too small to see, the line has to show, since it may be all that there is.
 fn line_width(place: Place, view: View) -> F64 {
-  min(view.pixels(place.longest_side()) / 50.0, 1.6)
+  thinned = min(view.pixels(place.longest_side()) / 50.0, 1.6)
+  if place.is_too_small_to_see(view) { thinned } else { max(thinned, least_visible_line) }
 }
 
 fn draw_outline(

@@ -76,9 +76,15 @@ test "all that's in the camera's view is drawn, standing in its place" (sketches
       expect seen.box.left.is_near(left, 0.01)
         and seen.box.bottom.is_near(565.0, 0.01 + longest / 1e6)
 
-      // A thick line would make a speck look larger than it is.
+      // A thick line would make a speck look larger than it is, and a thin one wouldn't show.
+      (thinnest, thickest) = if longest < 2.0 {
+        (0.0, longest / 40.0)
+      } else {
+        (0.69, max(longest / 40.0, 0.71))
+      }
+
       expect seen.marks.all(
-        mark => mark.line_width() < longest / 40.0 and mark.style.opacity == 1.0
+        mark => thinnest < mark.line_width() < thickest and mark.style.opacity == 1.0
       )
     }
   })

@@ -1,10 +1,7 @@
 # Notes
 
 ## Open questions
-- **What should happen to a hold that's too short to read its caption?** The ticket says that the
-  hold is how long the caption is up, but rules 3 and 11 give every caption its reading time. Those
-  rules win: the hold is raised to the reading time, the film is made, and a line on standard error
-  names the object. Would you rather have the exhibit refused?
+None.
 
 ## Rules that must always hold
 1. Objects on screen together are in true proportion, to each other and to the ruler.

@@ -1,5 +1,8 @@
 # Reviews
 
+Bugs 1 to 4 and point 5 below have since been fixed. The owner chose to keep points 1 to 4 as they
+are, and README.md or NOTES.md gives each of them.
+
 ## 2027-01-08, at 4e8cddb
 
 Two bugs were found. Both show visitors a wrong number, and tell the curator nothing.

@@ -1121,3 +1121,18 @@ test "a neighbor of just over 2 pixels keeps its true size, and isn't called too
     expect (fish.box.width() / worm.box.width()).is_near(450.0, 1e-3)
   })
 }
+
+test "a hold that's too short is raised and told of, and not refused" with scenarios {
+  stdout = """
+    Object  Size      Caption at   For  Frames
+    Orca    8 m long        0.0s  1.9s  1-44
+    Running time: 1.9s, in 44 frames at 24 a second.
+
+    No gaps: no object is more than 10 times the size of the one before it.
+
+    """
+  stderr = "krill: Orca: its \"hold\" is too short to read its caption, and was raised to 1.9s\n"
+  with_tool(() => {
+    expect run_on([entry("Orca", "8 m long", 4, 1, hold("1s"))]) == CommandResult { stdout, stderr }
+  })
+}

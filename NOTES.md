@@ -51,7 +51,8 @@ or overlap.
   with about 2e-16 more for each of its moves and curves.
 - An arc that ends where it starts isn't a dot. It's as if it weren't there, so an S or a T after it
   carries on smoothly from the curve before it.
-- An arc whose ends differ only after about 16 digits may draw nothing too.
+- An arc between two different points can draw nothing too, but only if their exact coordinates take
+  more than about 15 digits.
 - A color can't be transparent.
 - A caption of more than two lines is shown as several pages, each for its own reading time. A name
   or a title that's too long for its line is set smaller.

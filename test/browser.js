@@ -157,7 +157,9 @@ async function checkCopies() {
 async function expectVisible(element, name) {
   const pixels = await pixelsOf(element.ownerSVGElement), without = await pixelsWithout(element);
   let most = 0;
-  for (let at = 0; at < pixels.length; at++) most = Math.max(most, Math.abs(pixels[at] - without[at]));
+  for (let at = 0; at < pixels.length; at++) {
+    most = Math.max(most, Math.abs(pixels[at] - without[at]));
+  }
   expect(most >= 50, `${name} changes no pixel by more than ${most}`);
 }
 

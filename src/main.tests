@@ -3,28 +3,27 @@ import html
 import server/scenarios {
   CommandResult, check_concurrent, main_host, read_file, run_command, write_file,
 }
-import ./samples { Sketch, Sketches, file_of, plain_sketch }
+import ./samples {
+  Entry, Listed, Sketch, Sketches, entry, file_of, file_with, plain_sketch, rectangle, versus,
+}
 import ./screening { Frame }
 
-const sea = """
-  \{"title": "Sea", "objects": [
-    \{"name": "Whale", "size": "30 m long", "outline": "M0 0h5v1z", "caption": "It eats krill."},
-    \{"name": "Krill", "size": "6 cm", "outline": "M0 0q2 2 4 0z", "color": "#f80"},
-    \{"name": "Herring", "size": "0.3 m", "outline": "M0 0a4 1 0 0 0 8 0z"}
-  ]}
-  """
+const sea = file_with(
+  [
+    entry("Whale", "30 m long", "M0 0h5v1z", caption: "It eats krill."),
+    entry("Krill", "6 cm", "M0 0q2 2 4 0z", color: "#f80"),
+    entry("Herring", "0.3 m", "M0 0a4 1 0 0 0 8 0z"),
+  ],
+  title: "Sea",
+)
 
 fn with_tool(scene: fn()) {
   scenarios.run(main, autostart: false, files: [("sea.json", sea)], scene)
 }
 
-// Each object is a name, a size and an outline.
-fn write_exhibit(path: Str, objects: [(Str, Str, Str)]) {
-  entries = objects.map(((name, size, outline)) => {
-    "\{\"name\": \"{name}\", \"size\": \"{size}\", \"outline\": \"{outline}\"}"
-  })
-
-  write_file(path, "\{\"objects\": [{entries.join(", ")}]}")
+fn run_on(entries: [Entry], options: Str = "") -> CommandResult {
+  write_file("e.json", file_with(entries))
+  run_command("e.json {options}")
 }
 
 fn saved_frame(number: Int) -> Frame {
@@ -104,7 +103,7 @@ test "a missing or mistaken exhibit is reported" with scenarios {
     expect run_command("x")
       == CommandResult { exit_code: 3, stderr: "krill: \"x\": no such file or folder\n" }
     write_file("typo.json", sea.replace("caption", "captoin"))
-    problem = "\"objects[0]\": line 2: captoin isn't allowed here. Did you mean caption?"
+    problem = "\"objects[0]\": line 8: captoin isn't allowed here. Did you mean caption?"
     expect run_command("typo.json")
       == CommandResult { exit_code: 2, stderr: "krill: typo.json: {problem}\n" }
   })
@@ -115,15 +114,15 @@ test "an outline with a stray point is refused" with scenarios {
     ("M0 0 H10 V4 H0 Z M30 2h0", "30, 2"),
     ("M5 -0.06c0,0,0,0,0,0Z M0 0 H10 V4 H0 Z", "5, -0.06"),
   )
-  command = each("fry.json", "fry.json --out film")
+  options = each("", "--out film")
+  entries = [
+    entry("Krill", "6 cm long", "M0 0 H10 V3 H0 Z"),
+    entry("Anchovy", "15 cm long", outline),
+  ]
   with_tool(() => {
-    write_exhibit("fry.json", [
-      ("Krill", "6 cm long", "M0 0 H10 V3 H0 Z"),
-      ("Anchovy", "15 cm long", outline),
-    ])
-    stderr = "krill: fry.json: Anchovy: the outline has a stray point at {position}. "
+    stderr = "krill: e.json: Anchovy: the outline has a stray point at {position}. "
       + "Remove it, or draw it as a small circle\n"
-    expect run_command(command) == CommandResult { exit_code: 2, stderr }
+    expect run_on(entries, options) == CommandResult { exit_code: 2, stderr }
     expect read_file("film/frame-000001.svg") is none
   })
 }
@@ -139,59 +138,41 @@ test "eyes, moves that draw nothing and an outline of dots alone are accepted" w
     No gaps: no object is more than 10 times the size of the one before it.
 
     """
-  with_tool(() => {
-    write_exhibit("fry.json", [
-      ("Krill", "6 cm long", "M0 0 H10 V3 H0 Z"),
-      ("Anchovy", "15 cm long", "M0 0 H10 V4 H0 Z M3 2h0 M10.06 2h0 M30 2z M30 2"),
-      ("Swarm", "1 m across", "M0 0h0 M10 1h0 M4 5h0"),
-    ])
-    expect run_command("fry.json") == CommandResult { stdout }
-  })
+  entries = [
+    entry("Krill", "6 cm long", "M0 0 H10 V3 H0 Z"),
+    entry("Anchovy", "15 cm long", "M0 0 H10 V4 H0 Z M3 2h0 M10.06 2h0 M30 2z M30 2"),
+    entry("Swarm", "1 m across", "M0 0h0 M10 1h0 M4 5h0"),
+  ]
+  with_tool(() => { expect run_on(entries) == CommandResult { stdout } })
 }
 
 test "an object that would be too small to see during its caption is refused" with scenarios {
+  entries = [entry("Hair", "80 um wide", "M0 0h1v5000h-1z"), entry("Mite", "0.3 mm", "M0 0h2v1z")]
   with_tool(() => {
-    write_file(
-      "hair.json",
-      """
-        \{"objects": [
-          \{"name": "Hair", "size": "80 um wide", "outline": "M0 0h1v5000h-1z"},
-          \{"name": "Mite", "size": "0.3 mm", "outline": "M0 0h2v1z"}
-        ]}
-        """,
-    )
-    stderr = "krill: hair.json: Mite: it would be too small to see after Hair. "
+    stderr = "krill: e.json: Mite: it would be too small to see after Hair. "
       + "Crop that outline, or give the size of its longest side\n"
-    expect run_command("hair.json") == CommandResult { exit_code: 2, stderr }
+    expect run_on(entries) == CommandResult { exit_code: 2, stderr }
   })
 }
 
 test "a film with an object that's too small to see isn't saved" with scenarios {
   options = each("--out film", "--out film --time 20s")
+  entries = [
+    entry("Hair", "80 um wide", "M0 0 H1 V700 H0 Z"),
+    entry("Mite", "0.3 mm", "M0 0 H10 V6 H0 Z"),
+  ]
   with_tool(() => {
-    write_exhibit("hair.json", [
-      ("Hair", "80 um wide", "M0 0 H1 V700 H0 Z"),
-      ("Mite", "0.3 mm", "M0 0 H10 V6 H0 Z"),
-    ])
-    stderr = "krill: hair.json: Mite: it would be too small to see after Hair. "
+    stderr = "krill: e.json: Mite: it would be too small to see after Hair. "
       + "Crop that outline, or give the size of its longest side\n"
-    expect run_command("hair.json {options}") == CommandResult { exit_code: 2, stderr }
+    expect run_on(entries, options) == CommandResult { exit_code: 2, stderr }
     expect read_file("film/frame-000001.svg") is none
   })
 }
 
 test "a neighbor that can't be seen is listed, even if the sizes are close" with scenarios {
+  entries = [entry("Krill", "6 cm", "M0 0h4v1z"), entry("Kelp", "30 cm wide", "M0 0h1v150h-1z")]
   with_tool(() => {
-    write_file(
-      "kelp.json",
-      """
-        \{"objects": [
-          \{"name": "Krill", "size": "6 cm", "outline": "M0 0h4v1z"},
-          \{"name": "Kelp", "size": "30 cm wide", "outline": "M0 0h1v150h-1z"}
-        ]}
-        """,
-    )
-    expect run_command("kelp.json").stdout.ends_with("""
+    expect run_on(entries).stdout.ends_with("""
       No gaps: no object is more than 10 times the size of the one before it.
 
       Krill is too small to see beside Kelp.
@@ -234,13 +215,11 @@ test "an object that's a speck during its own caption is listed" with scenarios 
     Manhattan is only a speck during its own caption, after Trench.
 
     """
-  with_tool(() => {
-    write_exhibit("trench.json", [
-      ("Trench", "10.9 km deep", "M0 0 L1275 10.9 L2550 0 Z"),
-      ("Manhattan", "21 km long", "M0 0 H21 V3 H0 Z"),
-    ])
-    expect run_command("trench.json") == CommandResult { stdout }
-  })
+  entries = [
+    entry("Trench", "10.9 km deep", "M0 0 L1275 10.9 L2550 0 Z"),
+    entry("Manhattan", "21 km long", "M0 0 H21 V3 H0 Z"),
+  ]
+  with_tool(() => { expect run_on(entries) == CommandResult { stdout } })
 }
 
 test "specks are listed last, straight after the neighbors that can't be seen" with scenarios {
@@ -260,16 +239,14 @@ test "specks are listed last, straight after the neighbors that can't be seen" w
     Mite is only a speck during its own caption, after Hair.
 
     """
-  with_tool(() => {
-    write_exhibit("hair.json", [
-      ("Cell", "8 um", "M0 0 H10 V10 H0 Z"),
-      ("Hair", "80 um wide", "M0 0 H1 V80 H0 Z"),
-      ("Egg", "0.12 mm", "M0 0 H10 V10 H0 Z"),
-      ("Mite", "0.3 mm", "M0 0 H10 V6 H0 Z"),
-      ("Rotifer", "0.31 mm", "M0 0 H10 V4 H0 Z"),
-    ])
-    expect run_command("hair.json") == CommandResult { stdout }
-  })
+  entries = [
+    entry("Cell", "8 um", "M0 0 H10 V10 H0 Z"),
+    entry("Hair", "80 um wide", "M0 0 H1 V80 H0 Z"),
+    entry("Egg", "0.12 mm", "M0 0 H10 V10 H0 Z"),
+    entry("Mite", "0.3 mm", "M0 0 H10 V6 H0 Z"),
+    entry("Rotifer", "0.31 mm", "M0 0 H10 V4 H0 Z"),
+  ]
+  with_tool(() => { expect run_on(entries) == CommandResult { stdout } })
 }
 
 fn expect_specks_are_listed(sketches: Sketches) {
@@ -377,7 +354,7 @@ test "an exhibit that's named like the player is planned, but not saved" with sc
 
     """
   with_tool(() => {
-    write_exhibit("film/play-frames.html", [("Krill", "6 cm long", "M0 0 H10 V3 H0 Z")])
+    write_file("film/play-frames.html", file_with([entry("Krill", "6 cm long", rectangle(10, 3))]))
     expect run_command("film/play-frames.html --out film") == CommandResult { exit_code: 2, stderr }
     expect run_command("film/play-frames.html") == CommandResult { stdout }
   })
@@ -388,7 +365,7 @@ fn files_on_disk() -> Map<Text, List<u8>> { main_host().edit_disk(disk => copy d
 // Saves a film from an exhibit of this name, in the film's folder and in others.
 fn expect_exhibit_survives(name: Str, is_refused: Bool) {
   for path in ["film/{name}", "some/other/{name}", "{name}"] {
-    write_exhibit(path, [("Krill", "6 cm", "M0 0h4v1z")])
+    write_file(path, file_with([entry("Krill", "6 cm", "M0 0h4v1z")]))
     written = read_file(path)
     result = run_command("{path} --fps 1 --out film")
     expect read_file(path) == written
@@ -435,12 +412,10 @@ test "a run that's refused changes no file" with scenarios {
     ("hair.json", 2),
     ("frame-000001.svg", 2),
   )
+  hair = [entry("Hair", "80 um wide", "M0 0h1v700z"), entry("Mite", "0.3 mm", "M0 0h2v1z")]
   with_tool(() => {
-    write_exhibit("stray.json", [("Cod", "1 m", "M0 0h10v4z M30 2h0")])
-    write_exhibit("hair.json", [
-      ("Hair", "80 um wide", "M0 0h1v700z"),
-      ("Mite", "0.3 mm", "M0 0h2v1z"),
-    ])
+    write_file("stray.json", file_with([entry("Cod", "1 m", "M0 0h10v4z M30 2h0")]))
+    write_file("hair.json", file_with(hair))
     write_file("frame-000001.svg", sea)
     expect run_command("sea.json --fps 1 --out film").exit_code == 0
 
@@ -468,22 +443,10 @@ test "two runs into one folder act as if one ran after the other" with scenarios
   })
 }
 
-// The outline is a rectangle. `more` is any other fields, in JSON.
-fn entry(name: Str, size: Str, width: Int, height: Int, more: Str = "") -> Text {
-  outline = "M0 0 L{width} 0 L{width} {height} L0 {height} Z"
-  fields = "\"name\": \"{name}\", \"size\": \"{size}\", \"outline\": \"{outline}\""
-  if more.is_empty() { "\{{fields}}" } else { "\{{fields}, {more}}" }
-}
-
-fn run_on(entries: [Text], options: Str = "") -> CommandResult {
-  write_file("e.json", "\{\"objects\": [{entries.join(", ")}]}")
-  run_command("e.json {options}")
-}
-
 test "a comparison with an object of the same size is refused" with scenarios {
   entries = [
-    entry("Cod", "70 cm", 10, 3),
-    entry("Salmon", "0.7 m", 10, 3, `"compare": [{"with": "Cod"}]`),
+    entry("Cod", "70 cm", rectangle(10, 3)),
+    entry("Salmon", "0.7 m", rectangle(10, 3), compare: [versus("Cod")]),
   ]
   stderr = "krill: e.json: Salmon: \"with\" names Cod, which is not smaller\n"
   with_tool(() => {
@@ -492,59 +455,63 @@ test "a comparison with an object of the same size is refused" with scenarios {
 }
 
 test "a mistake in a comparison is refused, and nothing is saved" with scenarios {
-  (comparison, problem) = each(
-    (
-      `{"with": "Orca", "text": "It would be {size}."}`,
-      "Whale: a comparison needs \"as\" to fill in the braces",
-    ),
-    (`{"with": "Orc"}`, `Whale: there's no object named "Orc"`),
-    (`{"with": "Orca", "as": "Ship"}`, `Whale: "as" names Ship, which comes later`),
-    (`{"with": "Orca", "txet": "Big."}`, "txet isn't allowed here"),
-    (`{"as": "Orca"}`, "objects[1].compare[0]"),
+  // Each row has a part of the exhibit's file, what's typed in its place, and the complaint.
+  (right, wrong, problem) = each(
+    ("Big.", "It would be \{size}.", "Whale: a comparison needs \"as\" to fill in the braces"),
+    (`"with": "Orca"`, `"with": "Orc"`, `Whale: there's no object named "Orc"`),
+    (`"text": "Big."`, `"as": "Ship"`, `Whale: "as" names Ship, which comes later`),
+    (`"text"`, `"txet"`, "txet isn't allowed here"),
+    (`"with"`, `"as"`, "objects[1].compare[0]"),
   )
   entries = [
-    entry("Orca", "8 m long", 10, 5),
-    entry("Whale", "30 m long", 30, 6, "\"compare\": [{comparison}]"),
-    entry("Ship", "90 m long", 30, 6),
+    entry("Orca", "8 m long", rectangle(10, 5)),
+    entry("Whale", "30 m long", rectangle(30, 6), compare: [versus("Orca", text: "Big.")]),
+    entry("Ship", "90 m long", rectangle(30, 6)),
   ]
   with_tool(() => {
-    result = run_on(entries, "--out film")
+    write_file("e.json", file_with(entries).replace(right, wrong))
+    result = run_command("e.json --out film")
     expect result.exit_code == 2 and result.stdout == "" and result.stderr.contains(problem)
     expect read_file("film/frame-000001.svg") is none
   })
 }
 
-fn orca_and_whale() -> List<Text> {
-  more = `"caption": "The largest animal.", "compare": [{"with": "Orca"}]`
-  [entry("Orca", "8 m long", 10, 5), entry("Whale", "30 m long", 30, 6, more)]
-}
+const orca_and_whale: List<Entry> = [
+  entry("Orca", "8 m long", rectangle(10, 5)),
+  entry("Whale", "30 m long", rectangle(30, 6), caption: "The largest animal.", compare: [
+    versus("Orca"),
+  ]),
+]
 
 test "a running time with no room to read a comparison is refused" with scenarios {
   stderr = "krill: the running time is too short: this exhibit needs 10.2s\n"
   with_tool(() => {
-    expect run_on(orca_and_whale(), "--fps 10 --time 10.1s --out film")
+    expect run_on(orca_and_whale, "--fps 10 --time 10.1s --out film")
       == CommandResult { exit_code: 1, stderr }
     expect read_file("film/frame-000001.svg") is none
-    expect run_on(orca_and_whale(), "--fps 10 --time 10.2s").exit_code == 0
+    expect run_on(orca_and_whale, "--fps 10 --time 10.2s").exit_code == 0
   })
 }
 
 test "comparisons are listed after the gaps, with their frames" with scenarios {
   set_time_limit(120s)
-  whale = """
-    "caption": "It eats \{krill}.",
-    "compare": [
-      \{"with": "Orca"},
-      \{"with": "antarctic  KRILL", "text": "It takes \{times} krill to match it."},
-      \{"with": "Antarctic krill", "as": "Diver"}
-    ]
-    """
+  compare = [
+    versus("Orca"),
+    versus("antarctic  KRILL", text: "It takes \{times} krill to match it."),
+    versus("Antarctic krill", "Diver"),
+  ]
   entries = [
-    entry("Blue whale", "30 m long", 30, 6, whale),
-    entry("Antarctic krill", "6 cm long", 10, 3),
-    entry("Herring", "30 cm long", 10, 3),
-    entry("Diver", "2.2 m long", 10, 4),
-    entry("Orca", "8 m long", 10, 5, `"compare": [{"with": "Diver", "text": " "}]`),
+    entry(
+      "Blue whale",
+      "30 m long",
+      rectangle(30, 6),
+      caption: "It eats \{krill}.",
+      compare: compare,
+    ),
+    entry("Antarctic krill", "6 cm long", rectangle(10, 3)),
+    entry("Herring", "30 cm long", rectangle(10, 3)),
+    entry("Diver", "2.2 m long", rectangle(10, 4)),
+    entry("Orca", "8 m long", rectangle(10, 5), compare: [versus("Diver", text: " ")]),
   ]
   stdout = """
     Object           Size        Caption at    For  Frames
@@ -570,20 +537,18 @@ test "comparisons are listed after the gaps, with their frames" with scenarios {
 }
 
 test "comparisons across many powers of ten are listed before the warnings" with scenarios {
-  trench = """
-    "compare": [
-      \{"with": "Cell"},
-      \{"with": "Proton"},
-      \{"with": "Cell", "as": "Copepod"},
-      \{"with": "Copepod", "as": "Cell",
-        "text": "That is \{times} copepods. With each as small as a cell, it would be \{size}."}
-    ]
-    """
+  text = `That is {times} copepods. With each as small as a cell, it would be {size}.`
+  compare = [
+    versus("Cell"),
+    versus("Proton"),
+    versus("Cell", "Copepod"),
+    versus("Copepod", "Cell", text),
+  ]
   entries = [
-    entry("Proton", "1.7 fm across", 10, 10),
-    entry("Cell", "0.7 um across", 10, 10),
-    entry("Copepod", "3 mm long", 10, 8),
-    entry("Trench", "10.9 km deep", 40, 10, trench),
+    entry("Proton", "1.7 fm across", rectangle(10, 10)),
+    entry("Cell", "0.7 um across", rectangle(10, 10)),
+    entry("Copepod", "3 mm long", rectangle(10, 8)),
+    entry("Trench", "10.9 km deep", rectangle(40, 10), compare: compare),
   ]
   stdout = """
     Object   Size           Caption at    For  Frames
@@ -613,22 +578,16 @@ test "comparisons across many powers of ten are listed before the warnings" with
 
 test "comparisons between close sizes are rounded exactly" with scenarios {
   entries = [
-    entry("Sardine", "20 cm", 10, 2),
-    entry("Sprat", "20.03 cm", 10, 2, `"compare": [{"with": "Sardine"}]`),
-    entry(
-      "Herring",
-      "29 cm",
-      10,
-      2,
-      `"compare": [{"with": "Sardine"}, {"with": "Sardine", "as": "Herring"}]`,
-    ),
-    entry(
-      "Tuna",
-      "1.992 m",
-      10,
-      3,
-      `"compare": [{"with": "Sardine"}, {"with": "Sardine", "as": "Sardine"}]`,
-    ),
+    entry("Sardine", "20 cm", rectangle(10, 2)),
+    entry("Sprat", "20.03 cm", rectangle(10, 2), compare: [versus("Sardine")]),
+    entry("Herring", "29 cm", rectangle(10, 2), compare: [
+      versus("Sardine"),
+      versus("Sardine", "Herring"),
+    ]),
+    entry("Tuna", "1.992 m", rectangle(10, 3), compare: [
+      versus("Sardine"),
+      versus("Sardine", "Sardine"),
+    ]),
   ]
   stdout = """
     Object   Size      Caption at    For  Frames
@@ -653,13 +612,13 @@ test "comparisons between close sizes are rounded exactly" with scenarios {
 
 test "the plan says which rows have no room" with scenarios {
   entries = [
-    entry("Ball", "4 m across", 10, 10),
-    entry("Raft", "5 m tall", 220, 10),
-    entry("Kelp", "45 m long", 45, 1, `"compare": [{"with": "Ball"}]`),
-    entry("Dome", "80 m across", 10, 10),
-    entry("Rope", "100 m long", 100, 1, `"compare": [{"with": "Raft"}, {"with": "Kelp"}]`),
-    entry("Reef", "110 m tall", 60, 10),
-    entry("Mast", "300 m tall", 1, 30, `"compare": [{"with": "Reef"}, {"with": "Rope"}]`),
+    entry("Ball", "4 m across", rectangle(10, 10)),
+    entry("Raft", "5 m tall", rectangle(220, 10)),
+    entry("Kelp", "45 m long", rectangle(45, 1), compare: [versus("Ball")]),
+    entry("Dome", "80 m across", rectangle(10, 10)),
+    entry("Rope", "100 m long", rectangle(100, 1), compare: [versus("Raft"), versus("Kelp")]),
+    entry("Reef", "110 m tall", rectangle(60, 10)),
+    entry("Mast", "300 m tall", rectangle(1, 30), compare: [versus("Reef"), versus("Rope")]),
   ]
   stdout = """
     Object  Size         Caption at   For  Frames
@@ -699,15 +658,15 @@ test "a comparison is stretched as a caption is" with scenarios {
 
     """
   with_tool(() => {
-    expect run_on(orca_and_whale(), "--fps 10 --time 18.4s") == CommandResult { stdout }
+    expect run_on(orca_and_whale, "--fps 10 --time 18.4s") == CommandResult { stdout }
   })
 }
 
 test "a name in a comparison keeps its own direction on screen, and is plain in the plan"
     with scenarios {
   entries = [
-    entry("דג!", "1 m", 4, 1),
-    entry("Orca", "8 m", 4, 1, `"compare": [{"with": "דג!"}, {"with": "דג!", "as": "דג!"}]`),
+    entry("דג!", "1 m", rectangle(4, 1)),
+    entry("Orca", "8 m", rectangle(4, 1), compare: [versus("דג!"), versus("דג!", "דג!")]),
   ]
   with_tool(() => {
     expect run_on(entries, "--fps 1 --out film").stdout.ends_with("""
@@ -747,24 +706,24 @@ test "the ocean example has two gaps, and then its comparisons" with scenarios {
   })
 }
 
-fn hold(time: Str) -> Text { "\"hold\": \"{time}\"" }
+const diver = entry("Diver", "2.2 m long", rectangle(10, 4))
+const orca = entry("Orca", "8 m long", rectangle(10, 5), caption: "The largest dolphin.")
 
-// Each argument is any more fields for that object, in JSON.
-fn three_swimmers(diver: Str = "", orca: [Str] = [], whale: [Str] = []) -> List<Text> {
-  whale_fields = [`"caption": "It feeds almost entirely on krill."`] + whale
-  orca_fields = [`"caption": "The largest dolphin."`] + orca
-  [
-    entry("Whale", "30 m long", 30, 6, whale_fields.join(", ")),
-    entry("Diver", "2.2 m long", 10, 4, diver),
-    entry("Orca", "8 m long", 10, 5, orca_fields.join(", ")),
-  ]
+const whale =
+  entry("Whale", "30 m long", rectangle(30, 6), caption: "It feeds almost entirely on krill.")
+
+const compared_whale = Entry {
+  ..whale,
+  compare: [versus("Orca"), versus("Diver", text: "As long as \{times} divers.")],
 }
+
+fn held(swimmer: Entry, time: Str) -> Entry { Entry { ..swimmer, hold: time } }
 
 test "a hold that isn't a time is refused, and nothing is saved" with scenarios {
   (time, options) = (each("a while", "12"), each("", "--out film"))
   stderr = `krill: e.json: Orca: "hold" has to be a length of time, such as "7.5s" or "1m30s"`
   with_tool(() => {
-    expect run_on(three_swimmers(orca: [hold(time)]), options)
+    expect run_on([whale, diver, held(orca, time)], options)
       == CommandResult { exit_code: 2, stderr: "{stderr}\n" }
     expect read_file("film/frame-000001.svg") is none
   })
@@ -774,7 +733,7 @@ test "a hold can be written in just the ways that a running time can" with scena
   time = each("0", "12", "+5s", "-5s", "5S", ".5m", "1e1s", "30s1m", "1:30", "PT5M", "2d", "1ns")
   with_tool(() => {
     is_refused = run_command("sea.json --time={time}").exit_code == 2
-    expect run_on(three_swimmers(hold(time))).exit_code == if is_refused { 2 } else { 0 }
+    expect run_on([whale, held(diver, time), orca]).exit_code == if is_refused { 2 } else { 0 }
   })
 }
 
@@ -791,7 +750,7 @@ test "a held object is up for its hold" with scenarios {
 
     """
   with_tool(() => {
-    expect run_on(three_swimmers(orca: [hold("12s")]), "--out film") == CommandResult { stdout }
+    expect run_on([whale, diver, held(orca, "12s")], "--out film") == CommandResult { stdout }
     expect saved_frame(97).headline == "Orca" and saved_frame(384).headline == "Orca"
     expect saved_frame(531).headline == "Whale" and read_file("film/frame-000532.svg") is none
   })
@@ -809,20 +768,17 @@ test "spare time goes only to the objects without a hold" with scenarios {
 
     """
   with_tool(() => {
-    expect run_on(three_swimmers(orca: [hold("12s")]), "--time 40s") == CommandResult { stdout }
+    expect run_on([whale, diver, held(orca, "12s")], "--time 40s") == CommandResult { stdout }
   })
 }
 
 test "holds count toward the time that a refusal says is needed" with scenarios {
   stderr = "krill: the running time is too short: this exhibit needs 22.2s\n"
   with_tool(() => {
-    expect run_on(three_swimmers(orca: [hold("12s")]), "--time 20s")
+    expect run_on([whale, diver, held(orca, "12s")], "--time 20s")
       == CommandResult { exit_code: 1, stderr }
   })
 }
-
-const two_comparisons =
-  `"compare": [{"with": "Orca"}, {"with": "Diver", "text": "As long as {times} divers."}]`
 
 test "a hold is rounded up to a frame and shared among its pages, in the saved frames too"
     with scenarios {
@@ -841,7 +797,7 @@ test "a hold is rounded up to a frame and shared among its pages, in the saved f
     Whale, frames 246-295, copies drawn: As long as 14 divers.
 
     """
-  entries = three_swimmers(whale: [two_comparisons, hold("20.21s")])
+  entries = [held(compared_whale, "20.21s"), diver, orca]
   with_tool(() => {
     expect run_on(entries, "--fps 10 --out film") == CommandResult { stdout }
     for (first, last, words) in [
@@ -875,7 +831,7 @@ test "one object without a hold takes all of the spare time" with scenarios {
     Whale, frames 2785-2880, copies drawn: As long as 14 divers.
 
     """
-  entries = three_swimmers(hold("1m30s"), whale: [two_comparisons, hold("15s")])
+  entries = [held(compared_whale, "15s"), held(diver, "1m30s"), orca]
   with_tool(() => {
     expect run_on(entries, "--reading-speed 30 --time 2m") == CommandResult { stdout }
   })
@@ -892,7 +848,7 @@ test "if every object is held, the last takes the spare time" with scenarios {
     No gaps: no object is more than 10 times the size of the one before it.
 
     """
-  entries = three_swimmers(hold("7.5s"), [hold("12s")], [hold("10s")])
+  entries = [held(whale, "10s"), held(diver, "7.5s"), held(orca, "12s")]
   with_tool(() => {
     expect run_on(entries, "--time 45s") == CommandResult { stdout }
   })
@@ -903,9 +859,9 @@ test "the curator is told of a hold that's too short to read, and the caption is
   (time, options) = (each("0s", "2s", "3.1s"), each("--fps 10", "--fps 10 --time 1m"))
   stderr = "krill: Orca: its \"hold\" is too short to read its caption, and was raised to 3.2s\n"
   with_tool(() => {
-    enough = run_on(three_swimmers(orca: [hold("3.11s")]), options)
+    enough = run_on([whale, diver, held(orca, "3.11s")], options)
     expect enough.stdout.contains(" 3.2s  ") and enough.stderr == ""
-    expect run_on(three_swimmers(orca: [hold(time)]), options)
+    expect run_on([whale, diver, held(orca, time)], options)
       == CommandResult { stdout: enough.stdout, stderr }
   })
 }
@@ -913,10 +869,10 @@ test "the curator is told of a hold that's too short to read, and the caption is
 test "whether a hold is long enough depends on its comparisons and the reading speed"
     with scenarios {
   with_tool(() => {
-    plain = three_swimmers(whale: [hold("5s")])
+    plain = [held(whale, "5s"), diver, orca]
     expect run_on(plain).stderr == ""
     expect run_on(plain, "--reading-speed 6").stderr.ends_with("was raised to 9.0s\n")
-    expect run_on(three_swimmers(whale: [two_comparisons, hold("5s")]), "--fps 10").stderr
+    expect run_on([held(compared_whale, "5s"), diver, orca], "--fps 10").stderr
       .ends_with("was raised to 9.8s\n")
   })
 }
@@ -925,12 +881,12 @@ test "holds are timed exactly up to the longest running time, and refused beyond
     with scenarios {
   options = each("", "--fps 1000", "--fps 1000 --time 1152921504606s")
   with_tool(() => {
-    longest = [entry("Cod", "1 m", 4, 1, hold("1152921504606s"))]
+    longest = [entry("Cod", "1 m", rectangle(4, 1), hold: "1152921504606s")]
     expect run_on(longest, options).stdout.contains("Running time: 1152921504606.0s")
 
     stderr = "krill: e.json: Orca: by here, the \"hold\" times make the film too long. "
       + "It can run for about 36,000 years\n"
-    expect run_on(three_swimmers(hold("20000y"), [hold("20000y")]), "{options} --out film")
+    expect run_on([whale, held(diver, "20000y"), held(orca, "20000y")], "{options} --out film")
       == CommandResult { exit_code: 2, stderr }
     expect read_file("film/frame-000001.svg") is none
   })
@@ -944,8 +900,11 @@ test "a number in Japanese text goes whole to the next page" with scenarios {
   set_time_limit(120s)
   before = "シロナガスクジラは地球の歴史上もっとも大きな動物で、夏のあいだは南極の海でオキアミを食べて暮らしています。"
     + "その体の長さと同じになるまでオキアミを一列に並べると、約"
-  compare = "\"compare\": [\{\"with\": \"Krill\", \"text\": \"{before}\{times}匹になります。\"}]"
-  entries = [entry("Krill", "6 cm", 4, 1), entry("Whale", "30 m", 4, 1, compare)]
+  compare = [versus("Krill", text: "{before}\{times}匹になります。")]
+  entries = [
+    entry("Krill", "6 cm", rectangle(4, 1)),
+    entry("Whale", "30 m", rectangle(4, 1), compare: compare),
+  ]
   stdout = """
     Object  Size  Caption at    For  Frames
     Krill   6 cm        0.0s   1.7s  1-39
@@ -975,7 +934,7 @@ test "a number with no-break spaces goes whole to the next page" with scenarios 
     "La baleine bleue est le plus grand animal connu. Elle passe l'été dans les eaux froides "
       + "de l'Antarctique, où elle filtre l'eau de mer avec ses fanons et avale chaque jour environ"
   after = "40\u{a0}000\u{a0}000 de crevettes."
-  entries = [entry("Baleine", "30 m", 4, 1, "\"caption\": \"{before} {after}\"")]
+  entries = [entry("Baleine", "30 m", rectangle(4, 1), caption: "{before} {after}")]
   stdout = """
     Object   Size  Caption at    For  Frames
     Baleine  30 m        0.0s  16.2s  1-162
@@ -996,10 +955,10 @@ test "no-break spaces reach the plan and the frames, and match plain ones in a n
     with scenarios {
   name = "Diver\u{a0}No.\u{a0}1"
   (hebrew, french) = ("הוא שוקל 150\u{a0}000 קילוגרם.", "Elle pèse 150\u{202f}000\u{a0}kg.")
-  compare = [hebrew, french].map(text => "\{\"with\": \"diver no. 1\", \"text\": \"{text}\"}")
+  compare = [hebrew, french].map(text => versus("diver no. 1", text: text))
   entries = [
-    entry(name, "4 m", 4, 1),
-    entry("Whale", "30 m", 4, 1, "\"compare\": [{compare.join(", ")}]"),
+    entry(name, "4 m", rectangle(4, 1)),
+    entry("Whale", "30 m", rectangle(4, 1), compare: compare),
   ]
   stdout = """
     Object       Size  Caption at   For  Frames
@@ -1024,11 +983,6 @@ test "no-break spaces reach the plan and the frames, and match plain ones in a n
   })
 }
 
-fn run_on_orca(outline: Str, options: Str = "") -> CommandResult {
-  write_exhibit("e.json", [("Diver", "2 m long", "M0 0h4v1h-4z"), ("Orca", "8 m long", outline)])
-  run_command("e.json {options}")
-}
-
 test "an arc that ends where a relative step left it doesn't shrink its object" with scenarios {
   stdout = """
     Object  Size      Caption at   For  Frames
@@ -1039,11 +993,15 @@ test "an arc that ends where a relative step left it doesn't shrink its object" 
     No gaps: no object is more than 10 times the size of the one before it.
 
     """
+  entries = [
+    entry("Diver", "2 m long", "M0 0h4v1h-4z"),
+    entry("Orca", "8 m long", "M0 0H10V4H0Z M0.1 2 h0.2 A20 20 0 1 0 0.3 2"),
+  ]
   with_tool(() => {
-    result = run_on_orca("M0 0H10V4H0Z M0.1 2 h0.2 A20 20 0 1 0 0.3 2", "--out film")
-    [diver, orca] = saved_frame(139).objects else panic("both are in view")
-    expect (orca.marks[0].bounds().width() / diver.box.width()).is_near(4.0, 1e-6)
-    expect (orca.box.height() / diver.box.width()).is_near(1.6, 1e-6)
+    result = run_on(entries, "--out film")
+    [smaller, larger] = saved_frame(139).objects else panic("both are in view")
+    expect (larger.marks[0].bounds().width() / smaller.box.width()).is_near(4.0, 1e-6)
+    expect (larger.box.height() / smaller.box.width()).is_near(1.6, 1e-6)
     expect result == CommandResult { stdout }
   })
 }
@@ -1058,20 +1016,21 @@ test "an arc that ends just beside its start is nearly a whole circle" with scen
     No gaps: no object is more than 10 times the size of the one before it.
 
     """
-  with_tool(() => {
-    expect run_on_orca("M0 0H10V4H0Z M0.1 2 h0.2 A20 20 0 1 0 0.3001 2") == CommandResult { stdout }
-  })
+  entries = [
+    entry("Diver", "2 m long", "M0 0h4v1h-4z"),
+    entry("Orca", "8 m long", "M0 0H10V4H0Z M0.1 2 h0.2 A20 20 0 1 0 0.3001 2"),
+  ]
+  with_tool(() => { expect run_on(entries) == CommandResult { stdout } })
 }
 
 test "a row that's too thin to see is left out, and the plan says so" with scenarios {
   set_time_limit(120s)
-  sardine = "M0 10 Q30 -10 70 10 L85 0 V20 L70 10 Q30 30 0 10 Z"
-  compare = `"compare": [{"with": "Sardine"}, {"with": "Eel"}, {"with": "Cod"}]`
+  compare = [versus("Sardine"), versus("Eel"), versus("Cod")]
   entries = [
-    "\{\"name\": \"Sardine\", \"size\": \"20 cm long\", \"outline\": \"{sardine}\"}",
-    entry("Eel", "1 m long", 100, 16),
-    entry("Cod", "1.1 m long", 100, 16),
-    entry("Barge", "80 m long", 80, 10, compare),
+    entry("Sardine", "20 cm long", "M0 10 Q30 -10 70 10 L85 0 V20 L70 10 Q30 30 0 10 Z"),
+    entry("Eel", "1 m long", rectangle(100, 16)),
+    entry("Cod", "1.1 m long", rectangle(100, 16)),
+    entry("Barge", "80 m long", rectangle(80, 10), compare: compare),
   ]
   stdout = """
     Object   Size        Caption at    For  Frames
@@ -1111,12 +1070,12 @@ test "a neighbor of just over 2 pixels keeps its true size, and isn't called too
     Worm   Fish    ×450  7.7 mm, 5.9 cm
 
     """
+  entries = [
+    entry("Worm", "1 mm long", "M0 5q5-10 10 0t10 0t10 0t10 0"),
+    entry("Fish", "45 cm long", "M0 10 Q30 -10 70 10 L85 0 V20 L70 10 Q30 30 0 10 Z"),
+  ]
   with_tool(() => {
-    write_exhibit("e.json", [
-      ("Worm", "1 mm long", "M0 5q5-10 10 0t10 0t10 0t10 0"),
-      ("Fish", "45 cm long", "M0 10 Q30 -10 70 10 L85 0 V20 L70 10 Q30 30 0 10 Z"),
-    ])
-    expect run_command("e.json --out film") == CommandResult { stdout }
+    expect run_on(entries, "--out film") == CommandResult { stdout }
     [worm, fish] = saved_frame(161).objects else panic("both are in view")
     expect (fish.box.width() / worm.box.width()).is_near(450.0, 1e-3)
   })
@@ -1133,6 +1092,7 @@ test "a hold that's too short is raised and told of, and not refused" with scena
     """
   stderr = "krill: Orca: its \"hold\" is too short to read its caption, and was raised to 1.9s\n"
   with_tool(() => {
-    expect run_on([entry("Orca", "8 m long", 4, 1, hold("1s"))]) == CommandResult { stdout, stderr }
+    expect run_on([entry("Orca", "8 m long", rectangle(4, 1), hold: "1s")])
+      == CommandResult { stdout, stderr }
   })
 }

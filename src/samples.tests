@@ -4,6 +4,54 @@ import ./exhibit { Exhibit, Object }
 import ./outline { Outline }
 import ./real_size { Direction, RealSize }
 
+// An exhibit's file, as a curator writes it. A field that has its default is left out.
+data Listing { title: Text = "", objects: List<Entry> }
+
+pub data Entry {
+  name: Text,
+  size: Text,
+  outline: Text,
+  caption: Text = "",
+  color: Text? = none,
+  compare: List<Listed> = [],
+  hold: Text? = none,
+}
+
+pub data Listed { smaller: Text, model: Text? = none, text: Text = "" }
+
+Listing is json.Json { omits_defaults = true }
+Entry is json.Json { omits_defaults = true }
+
+Listed is json.Json {
+  smaller as "with"
+  model as "as"
+  omits_defaults = true
+}
+
+pub fn entry(
+  name: Str,
+  size: Str,
+  outline: Str,
+  caption: Str = "",
+  color: Text? = none,
+  compare: [Listed] = [],
+  hold: Text? = none,
+) -> Entry {
+  Entry { name, size, outline, caption, color, compare, hold }
+}
+
+pub fn versus(smaller: Str, model: Text? = none, text: Str = "") -> Listed {
+  Listed { smaller, model, text }
+}
+
+pub fn rectangle(width: Int, height: Int) -> Text {
+  "M0 0 L{width} 0 L{width} {height} L0 {height} Z"
+}
+
+pub fn file_with(objects: [Entry], title: Str = "") -> Text {
+  json.pretty(json.encode(Listing { title, objects }))
+}
+
 // Its outline is a rectangle.
 pub fn object(size: Str, width: Int = 2, height: Int = 1, caption: Str = "") -> Object {
   outline = Outline.parse(Shape.rectangle.path(F64(width), F64(height)))
@@ -84,22 +132,6 @@ pub const plain_sketch = Sketch {
 
 pub fn exhibit_of(sketches: Sketches) -> Exhibit { Exhibit.parse(file_of(sketches)) }
 
-data Listing { title: Text, objects: List<Entry> }
-
-data Entry {
-  name: Text,
-  size: Text,
-  outline: Text,
-  caption: Text,
-  compare: List<Listed>,
-  hold: Text?,
-}
-
-pub data Listed { smaller: Text, text: Text }
-
-Listing is json.Json
-Listed is json.Json { smaller as "with" }
-
 // No two pages of an object's caption and comparisons have the same words.
 pub fn Sketch.listed_comparisons(self, sketches: [Sketch]) -> List<Listed> {
   var smaller = List<Text>()
@@ -128,7 +160,7 @@ pub fn file_of(sketches: Sketches) -> Text {
     }
   })
 
-  json.encode(Listing { title: "Things", objects })
+  file_with(objects, title: "Things")
 }
 
 pub fn sketch_of(name: Str, sketches: [Sketch]) -> Sketch {

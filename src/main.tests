@@ -146,24 +146,14 @@ test "eyes, moves that draw nothing and an outline of dots alone are accepted" w
   with_tool(() => { expect run_on(entries) == CommandResult { stdout } })
 }
 
-test "an object that would be too small to see during its caption is refused" with scenarios {
-  entries = [entry("Hair", "80 um wide", "M0 0h1v5000h-1z"), entry("Mite", "0.3 mm", "M0 0h2v1z")]
+test "an object that would be too small to see during its caption is refused, and nothing is saved"
+    with scenarios {
+  (hair, mite) = each(("M0 0h1v5000h-1z", "M0 0h2v1z"), ("M0 0 H1 V700 H0 Z", "M0 0 H10 V6 H0 Z"))
+  options = each("", "--out film", "--out film --time 20s")
+  entries = [entry("Hair", "80 um wide", hair), entry("Mite", "0.3 mm", mite)]
+  stderr = "krill: e.json: Mite: it would be too small to see after Hair. "
+    + "Crop that outline, or give the size of its longest side\n"
   with_tool(() => {
-    stderr = "krill: e.json: Mite: it would be too small to see after Hair. "
-      + "Crop that outline, or give the size of its longest side\n"
-    expect run_on(entries) == CommandResult { exit_code: 2, stderr }
-  })
-}
-
-test "a film with an object that's too small to see isn't saved" with scenarios {
-  options = each("--out film", "--out film --time 20s")
-  entries = [
-    entry("Hair", "80 um wide", "M0 0 H1 V700 H0 Z"),
-    entry("Mite", "0.3 mm", "M0 0 H10 V6 H0 Z"),
-  ]
-  with_tool(() => {
-    stderr = "krill: e.json: Mite: it would be too small to see after Hair. "
-      + "Crop that outline, or give the size of its longest side\n"
     expect run_on(entries, options) == CommandResult { exit_code: 2, stderr }
     expect read_file("film/frame-000001.svg") is none
   })
@@ -181,16 +171,23 @@ test "a neighbor that can't be seen is listed, even if the sizes are close" with
   })
 }
 
+// Saves a film, and returns the lines of its plan. Returns none if an object is too small for that.
+fn saved_plan(sketches: Sketches) -> List<Text>? {
+  write_file("things.json", file_of(sketches))
+  result = run_command("things.json --fps 1 --reading-speed 1000 --out film")
+  if result.exit_code == 2 and result.stderr.contains("it would be too small to see") {
+    return none
+  }
+
+  expect result.exit_code == 0
+  result.stdout.lines().map(line => copy line)
+}
+
 test "each object is seen beside its neighbor, or the curator is told" (sketches: Sketches)
     with scenarios {
   set_time_limit(120s)
   with_tool(() => {
-    write_file("things.json", file_of(sketches))
-    result = run_command("things.json --fps 1 --reading-speed 1000 --out film")
-    if result.exit_code == 2 and result.stderr.contains("it would be too small to see") { return }
-
-    expect result.exit_code == 0
-    rows = result.stdout.lines()
+    rows = saved_plan(sketches) else return
     for at in 2..=sketches.size {
       (neighbor, name) = (rows[at - 1].cut_text("  ").0, rows[at].cut_text("  ").0)
       seen = saved_frame(frame_range(rows[at]).1).object(neighbor)
@@ -250,12 +247,7 @@ test "specks are listed last, straight after the neighbors that can't be seen" w
 }
 
 fn expect_specks_are_listed(sketches: Sketches) {
-  write_file("things.json", file_of(sketches))
-  result = run_command("things.json --fps 1 --reading-speed 1000 --out film")
-  if result.exit_code == 2 and result.stderr.contains("it would be too small to see") { return }
-
-  expect result.exit_code == 0
-  rows = result.stdout.lines()
+  rows = saved_plan(sketches) else return
   for row in rows[1..=sketches.size] {
     name = row.cut_text("  ").0
     is_listed = rows.any(each => each.starts_with("{name} is only a speck during its own caption"))
@@ -854,15 +846,33 @@ test "if every object is held, the last takes the spare time" with scenarios {
   })
 }
 
+fn raised_to(time: Str) -> Text {
+  "krill: Orca: its \"hold\" is too short to read its caption, and was raised to {time}\n"
+}
+
 test "the curator is told of a hold that's too short to read, and the caption isn't cut"
     with scenarios {
-  (time, options) = (each("0s", "2s", "3.1s"), each("--fps 10", "--fps 10 --time 1m"))
-  stderr = "krill: Orca: its \"hold\" is too short to read its caption, and was raised to 3.2s\n"
+  plan = """
+    Object  Size      Caption at   For  Frames
+    Orca    8 m long        0.0s  1.9s  1-44
+    Running time: 1.9s, in 44 frames at 24 a second.
+
+    No gaps: no object is more than 10 times the size of the one before it.
+
+    """
   with_tool(() => {
-    enough = run_on([whale, diver, held(orca, "3.11s")], options)
-    expect enough.stdout.contains(" 3.2s  ") and enough.stderr == ""
-    expect run_on([whale, diver, held(orca, time)], options)
-      == CommandResult { stdout: enough.stdout, stderr }
+    alone = entry("Orca", "8 m long", rectangle(4, 1), hold: "1s")
+    expect run_on([alone]) == CommandResult { stdout: plan, stderr: raised_to("1.9s") }
+
+    // Among others, and in a stretched film too, the plan is that of a hold that's just enough.
+    for options in ["--fps 10", "--fps 10 --time 1m"] {
+      enough = run_on([whale, diver, held(orca, "3.11s")], options)
+      expect enough.stdout.contains(" 3.2s  ") and enough.stderr == ""
+      for time in ["0s", "2s", "3.1s"] {
+        expect run_on([whale, diver, held(orca, time)], options)
+          == CommandResult { stdout: enough.stdout, stderr: raised_to("3.2s") }
+      }
+    }
   })
 }
 
@@ -1078,21 +1088,5 @@ test "a neighbor of just over 2 pixels keeps its true size, and isn't called too
     expect run_on(entries, "--out film") == CommandResult { stdout }
     [worm, fish] = saved_frame(161).objects else panic("both are in view")
     expect (fish.box.width() / worm.box.width()).is_near(450.0, 1e-3)
-  })
-}
-
-test "a hold that's too short is raised and told of, and not refused" with scenarios {
-  stdout = """
-    Object  Size      Caption at   For  Frames
-    Orca    8 m long        0.0s  1.9s  1-44
-    Running time: 1.9s, in 44 frames at 24 a second.
-
-    No gaps: no object is more than 10 times the size of the one before it.
-
-    """
-  stderr = "krill: Orca: its \"hold\" is too short to read its caption, and was raised to 1.9s\n"
-  with_tool(() => {
-    expect run_on([entry("Orca", "8 m long", rectangle(4, 1), hold: "1s")])
-      == CommandResult { stdout, stderr }
   })
 }

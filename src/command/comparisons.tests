@@ -14,6 +14,18 @@ test "a comparison with an object of the same size is refused" with scenarios {
   })
 }
 
+test "a comparison can't scale to an object of the same size that comes later" with scenarios {
+  entries = [
+    entry("Krill", "6 cm", rectangle(10, 4)),
+    entry("Diver", "2 m", rectangle(10, 4), compare: [versus("Krill", "Tuna")]),
+    entry("Tuna", "200 cm", rectangle(10, 4)),
+  ]
+  stderr = "krill: e.json: Diver: \"as\" names Tuna, which comes later in the film\n"
+  with_tool(() => {
+    expect run_on(entries) == CommandResult { exit_code: 2, stderr }
+  })
+}
+
 test "a mistake in a comparison is refused, and nothing is saved" with scenarios {
   // Each row has a part of the exhibit's file, what's typed in its place, and the complaint.
   (right, wrong, problem) = each(

@@ -1,7 +1,26 @@
-// Outlines with stray points, dots and arcs that could change an object's size.
+// Outlines with packed numbers, stray points, dots and arcs that could change an object's size.
 import server/scenarios { CommandResult, read_file }
 import ../main { run_on, saved_frame, with_tool }
-import ../samples { entry }
+import ../samples { entry, rectangle }
+
+test "an outline can be packed as tightly as SVG allows" with scenarios {
+  entries = [
+    entry("Diver", "2 m long", rectangle(10, 4)),
+    entry("Orca", "3 m tall", "m0,0c0-3 4-3 4 0s4 3 4 0a2 2 0 010 4h-.5-7.5z"),
+  ]
+  stdout = """
+    Object  Size      Caption at   For  Frames
+    Diver   2 m long        0.0s  1.9s  1-187
+    Orca    3 m tall        3.9s  1.8s  383-562
+    Running time: 5.7s, in 562 frames at 100 a second.
+
+    No gaps: no object is more than 10 times the size of the one before it.
+
+    """
+  with_tool(() => {
+    expect run_on(entries, "--fps 100") == CommandResult { stdout }
+  })
+}
 
 test "an outline with a stray point is refused" with scenarios {
   (outline, position) = each(

@@ -1,6 +1,7 @@
 // Reading an exhibit, and the order, times and gaps in its plan.
 import server/scenarios { CommandResult, run_command, write_file }
-import ../main { frame_range, sea, with_tool }
+import ../main { frame_range, run_on, sea, with_tool }
+import ../samples { entry, rectangle }
 
 test "it prints the plan" with scenarios {
   stdout = """
@@ -16,6 +17,29 @@ test "it prints the plan" with scenarios {
 
     """
   with_tool(() => { expect run_command("sea.json") == CommandResult { stdout } })
+}
+
+test "objects of the same size keep the curator's order, whatever their units" with scenarios {
+  entries = [
+    entry("Diver", "2 m tall", rectangle(3, 10)),
+    entry("Tuna", "0.7 m long", rectangle(10, 4)),
+    entry("Cod", "70 cm long", rectangle(10, 3)),
+    entry("Ray", "700 mm wide", rectangle(10, 8)),
+    entry("Herring", "300000 um long", rectangle(10, 2)),
+  ]
+  stdout = """
+    Object   Size             Caption at   For  Frames
+    Herring  300,000 µm long        0.0s  2.5s  1-60
+    Tuna     0.7 m long             4.5s  2.0s  108-154
+    Cod      70 cm long             8.0s  1.9s  193-237
+    Ray      700 mm wide           11.3s  2.0s  272-318
+    Diver    2 m tall              15.3s  1.9s  366-410
+    Running time: 17.1s, in 410 frames at 24 a second.
+
+    No gaps: no object is more than 10 times the size of the one before it.
+
+    """
+  with_tool(() => { expect run_on(entries) == CommandResult { stdout } })
 }
 
 test "a running time is met, or refused as too short" with scenarios {
@@ -63,6 +87,55 @@ test "the curator chooses what counts as a gap" with scenarios {
   })
 }
 
+test "a gap's numbers take a third digit where two would mislead" with scenarios {
+  entries = [
+    entry("Orca", "10 m long", rectangle(10, 4)),
+    entry("Ferry", "103 m long", rectangle(10, 4)),
+    entry("Island", "10.2 km long", rectangle(10, 4)),
+  ]
+  stdout = """
+    Object  Size          Caption at   For  Frames
+    Orca    10 m long           0.0s  1.9s  1-45
+    Ferry   103 m long          4.1s  2.0s  99-146
+    Island  10.2 km long        8.8s  2.3s  210-262
+    Running time: 11.0s, in 262 frames at 24 a second.
+
+    2 gaps, where an object is more than 10 times the size of the one before it:
+    After  Before  Jump   Add objects of about
+    Orca   Ferry   ×10.3  32 m
+    Ferry  Island  ×99    1.02 km
+
+    """
+  with_tool(() => { expect run_on(entries) == CommandResult { stdout } })
+}
+
+test "gaps between astronomical sizes are given in the units that suit them" with scenarios {
+  entries = [
+    entry("Sun", "1392700 km across", rectangle(10, 10)),
+    entry("Orbit", "2 au across", rectangle(10, 10)),
+    entry("Nebula", "11 ly across", rectangle(10, 7)),
+  ]
+  stdout = """
+    Object  Size                 Caption at   For  Frames
+    Sun     1,392,700 km across        0.0s  2.5s  1-74
+    Orbit   2 au across                5.2s  2.1s  157-218
+    Nebula  11 ly across              10.8s  2.2s  325-390
+    Running time: 13.0s, in 390 frames at 30 a second.
+
+    2 gaps, where an object is more than 50 times the size of the one before it:
+    After  Before  Jump      Add objects of about
+    Sun    Orbit   ×210      20,000,000 km
+    Orbit  Nebula  ×350,000  49 au, 1,200 au, 29,000 au
+
+    Sun is too small to see beside Orbit.
+    Orbit is too small to see beside Nebula.
+
+    """
+  with_tool(() => {
+    expect run_on(entries, "--gap 50 --fps 30") == CommandResult { stdout }
+  })
+}
+
 const ocean: [u8] = embed "../../examples/ocean.json"
 
 test "the ocean example has two gaps, and then its comparisons" with scenarios {
@@ -90,12 +163,26 @@ test "the ocean example has two gaps, and then its comparisons" with scenarios {
 
 test "a missing or mistaken exhibit is reported" with scenarios {
   with_tool(() => {
-    expect run_command("x")
-      == CommandResult { exit_code: 3, stderr: "krill: \"x\": no such file or folder\n" }
+    for path in ["x", "missing.json"] {
+      expect run_command(path)
+        == CommandResult { exit_code: 3, stderr: "krill: \"{path}\": no such file or folder\n" }
+    }
+
     write_file("typo.json", sea.replace("caption", "captoin"))
     problem = "\"objects[0]\": line 8: captoin isn't allowed here. Did you mean caption?"
     expect run_command("typo.json")
       == CommandResult { exit_code: 2, stderr: "krill: typo.json: {problem}\n" }
+  })
+}
+
+test "two objects can't have the same name, in any case" with scenarios {
+  entries = [
+    entry("Blue whale", "30 m", rectangle(10, 4)),
+    entry("blue WHALE", "25 m", rectangle(10, 4)),
+  ]
+  stderr = "krill: e.json: blue WHALE: it's listed twice\n"
+  with_tool(() => {
+    expect run_on(entries) == CommandResult { exit_code: 2, stderr }
   })
 }
 

@@ -7,6 +7,24 @@ fn caption_in(number: Int) -> List<Text> {
   saved_frame(number).caption_lines().map(line => copy line.text)
 }
 
+test "a Chinese name counts double, and each page of a caption has its own reading time"
+    with scenarios {
+  entries = [
+    entry("磷虾", "6 cm", rectangle(10, 4), caption: List.filled(30, "plankton").join(" ")),
+  ]
+  stdout = """
+    Object  Size  Caption at    For  Frames
+    磷虾    6 cm        0.0s  20.5s  1-205
+    Running time: 20.5s, in 205 frames at 10 a second.
+
+    No gaps: no object is more than 10 times the size of the one before it.
+
+    """
+  with_tool(() => {
+    expect run_on(entries, "--fps 10") == CommandResult { stdout }
+  })
+}
+
 test "a number in Japanese text goes whole to the next page" with scenarios {
   set_time_limit(120s)
   before = "シロナガスクジラは地球の歴史上もっとも大きな動物で、夏のあいだは南極の海でオキアミを食べて暮らしています。"

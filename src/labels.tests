@@ -44,14 +44,9 @@ test "every captioned object has its measured side marked" (sketches: Sketches) 
     thing = exhibit.objects.first_where(each => frame.headline == each.name) else continue
     seen = frame.object(thing.name) else panic("it's visible during its caption")
     sketch = sketch_of(thing.name, sketches)
-    is_height = match sketch.direction {
-      :tall | :high | :deep => true
-      :wide => false
-      // Either side of a square is its longest.
-      :long | :across if sketch.height == sketch.width => continue
-      :long | :across => sketch.height > sketch.width
-    }
+    if sketch.has_two_longest_sides() { continue }
 
+    is_height = sketch.is_measured_upright()
     top = min(seen.box.top, frame.row()?.top else seen.box.top)
     expect_dimension(frame, Bounds { ..seen.box, top }, thing.size.label, is_height)
   }

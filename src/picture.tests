@@ -12,13 +12,7 @@ import ./screening { Frame, Seen, Spare, brisk, frames_of }
 import ./viewer { Bounds, Mark }
 
 fn pixels_per_meter(seen: Seen, sketch: Sketch) -> F64 {
-  (width, height) = (seen.box.width(), seen.box.height())
-  measured = match sketch.direction {
-    :long | :across => max(width, height)
-    :wide => width
-    :tall | :high | :deep => height
-  }
-
+  measured = if sketch.is_measured_upright() { seen.box.height() } else { seen.box.width() }
   measured / sketch.meters()
 }
 
@@ -190,26 +184,13 @@ test "a comparison reads in its own direction, whichever way the caption does" {
     == drawn
 }
 
-fn is_measured_upright(sketch: Sketch) -> Bool {
-  match sketch.direction {
-    :long | :across => sketch.height > sketch.width
-    :wide => false
-    :tall | :high | :deep => true
-  }
-}
-
-// Rounding in an outline's curves can tip a square box either way.
-fn has_two_longest_sides(sketch: Sketch) -> Bool {
-  sketch.direction is :long | :across and sketch.width == sketch.height
-}
-
 fn expect_true_row(frame: Frame, seen: Seen, larger: Sketch, smaller: Sketch) {
   row = frame.row() else panic("the copies are drawn")
   all = frame.copies()
-  is_upright = if has_two_longest_sides(larger) {
+  is_upright = if larger.has_two_longest_sides() {
     all[1].box.top < all[0].box.top - 1.0
   } else {
-    is_measured_upright(larger)
+    larger.is_measured_upright()
   }
 
   expect row.bottom.is_near(565.0, 0.01)
@@ -222,7 +203,7 @@ fn expect_true_row(frame: Frame, seen: Seen, larger: Sketch, smaller: Sketch) {
 
   length = pixels_per_meter(seen, larger) * smaller.meters()
   shape = F64(smaller.width) / F64(smaller.height)
-  thickness = if is_measured_upright(smaller) { length * shape } else { length / shape }
+  thickness = if smaller.is_measured_upright() { length * shape } else { length / shape }
   expect F64(all.size - 1) < larger.meters() / smaller.meters() - 1e-9 <= F64(all.size)
   for index, Seen { box, marks, .. } in all {
     (start, along, across) = if is_upright {
@@ -235,8 +216,10 @@ fn expect_true_row(frame: Frame, seen: Seen, larger: Sketch, smaller: Sketch) {
     expect start.is_near(F64(index) * length, 0.01)
     expect (along / length).is_near(1.0, 1e-6) and (across / thickness).is_near(1.0, 1e-6)
     expect across.is_near(if is_upright { row.width() } else { row.height() }, 0.01)
-    if not has_two_longest_sides(smaller) {
-      expect marks.all(mark => mark.style.is_turned == (is_upright != is_measured_upright(smaller)))
+    if not smaller.has_two_longest_sides() {
+      expect marks.all(
+        mark => mark.style.is_turned == (is_upright != smaller.is_measured_upright())
+      )
     }
   }
 }

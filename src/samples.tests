@@ -169,6 +169,20 @@ pub fn sketch_of(name: Str, sketches: [Sketch]) -> Sketch {
 
 pub fn Sketch.meters(self) -> F64 { F64.from_decimal(@digit, @exponent + (@outlier else 0)) }
 
+// Whether the sketch's size is that of its height. This stays apart from the program's own answer.
+pub fn Sketch.is_measured_upright(self) -> Bool {
+  match @direction {
+    :long | :across => @height > @width
+    :wide => false
+    :tall | :high | :deep => true
+  }
+}
+
+// Rounding in an outline's curves can tip a square box either way.
+pub fn Sketch.has_two_longest_sides(self) -> Bool {
+  @direction is :long | :across and @width == @height
+}
+
 // Turns a printed number, such as 1,500 or 2×10⁻⁵, into one that a curator can type.
 pub fn as_typed(printed: Str) -> Text {
   var typed = printed.replace(",", "").replace("×10", "e").replace("⁻", "-")

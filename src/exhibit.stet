@@ -4,9 +4,9 @@ import colors { Color }
 import json { Json, RawJson }
 import scan
 import unicode
-import ./breaks
 import ./outline { Outline, OutlineError, StrayPoint }
 import ./real_size { RealSize }
+import ./text/line_breaks
 import ./wording
 
 pub data Object {
@@ -190,7 +190,7 @@ fn single_spaced(text: Str) -> Text {
     (word, after_word) = unicode.split_prefix_where(rest, character => not character.is_space())
     (gap, after_gap) = unicode.split_prefix_where(after_word, character => character.is_space())
     tidy.add(word)
-    tidy.add(if gap.is_empty() or breaks.is_no_break_space(gap) { gap } else { " " })
+    tidy.add(if gap.is_empty() or line_breaks.is_no_break_space(gap) { gap } else { " " })
     rest = after_gap
   }
 

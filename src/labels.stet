@@ -2,9 +2,9 @@
 import colors { Color }
 import markup
 import ./camera { View, ease, floor, margin, screen_width }
-import ./captions
 import ./exhibit { Object }
 import ./layout { Place }
+import ./text/widths
 import ./writing { isolated }
 
 // Draws a dimension line along the side that was measured, with the size above the object, and
@@ -54,8 +54,8 @@ fn locator(place: Place, view: View, color: Color) -> Html {
 
 // Centers a line on `x`, or as near to that as the screen's edges allow.
 fn centered(line: Str, x: F64, y: F64, color: Color) -> Html {
-  font_size = captions.size_to_fit(line, 19.0)
-  reach = (captions.text_width(line, font_size) + margin) / 2.0
+  font_size = widths.size_to_fit(line, 19.0)
+  reach = (widths.text_width(line, font_size) + margin) / 2.0
   middle = x.clamp(reach, screen_width - reach)
   """
     <text x="{middle.round_to(2)}" y="{y.round_to(2)}" font-size="{font_size}" text-anchor="middle" fill="{color}">{line}</text>

@@ -12,6 +12,7 @@ import ./layout { Place }
 import ./proportion
 import ./ruler
 import ./shots { Caption, Shot }
+import ./text/widths
 import ./writing { directed, isolated }
 
 const bright = colors.rgb(0xee, 0xf6, 0xfa)
@@ -207,7 +208,7 @@ fn draw_caption(film: Film, caption: Caption, view: View) -> Html {
   }
 
   (name, size) = (isolated(scene.object.name), scene.object.size.label)
-  font_size = captions.size_to_fit("{name}  {size}", 42.0)
+  font_size = widths.size_to_fit("{name}  {size}", 42.0)
   """
     <g class="caption" opacity="{caption.opacity.round_to(3)}" fill="{bright}">
     <text x="{margin}" y="68" font-size="{font_size}" fill="{ink_of(film, caption.scene)}"><tspan class="name">{name}</tspan><tspan dx="0.8em" font-size="60%">{size}</tspan></text>
@@ -230,7 +231,7 @@ fn draw_labels(film: Film, scene: Size, row: Row?, view: View) -> Html {
 }
 
 fn draw_title(title: Str) -> Html {
-  font_size = captions.size_to_fit(title, 16.0, captions.line_width / 2.0)
+  font_size = widths.size_to_fit(title, 16.0, widths.line_width / 2.0)
   """
     <text x="{screen_width - margin}" y="698" font-size="{font_size}" text-anchor="end" fill="#7f9bb0">{isolated(title)}</text>
     """

@@ -9,6 +9,7 @@ import ./samples {
   plain_sketch, sketch_of,
 }
 import ./screening { Frame, Seen, Spare, brisk, frames_of }
+import ./text/widths
 import ./viewer { Bounds, Mark }
 
 fn pixels_per_meter(seen: Seen, sketch: Sketch) -> F64 {
@@ -390,7 +391,7 @@ test "however long they are, lines of text stay on screen, clear of objects and 
 // This goes by the program's own estimate of a text's width.
 fn line_bounds(spans: [Mark]) -> Bounds {
   (anchor, style) = (spans[0].points[0], spans[0].style)
-  width = spans.sum(span => captions.text_width(span.text, span.style.font_size))
+  width = spans.sum(span => widths.text_width(span.text, span.style.font_size))
   left = match style.text_anchor {
     "middle" => anchor.x - width / 2.0
     "end" => anchor.x - width

@@ -1,6 +1,6 @@
 // Keeps Hebrew, Arabic and other right-to-left writing in order, by Unicode's invisible isolates.
 import unicode
-import ./breaks
+import ./text/line_breaks
 
 const figure_space = "\u{2007}"
 
@@ -29,7 +29,7 @@ pub fn directed(line: Str, paragraph: Str) -> Text {
 // from right to left.
 fn with_numbers_in_order(text: Str) -> Text {
   if not text.contains(figure_space) { return text }
-  breaks.tokens(text)
+  line_breaks.tokens(text)
     .map(token => {
       is_grouped = token.contains(figure_space) and not token.starts_with(figure_space)
       if is_grouped { "\u{2068}{token}\u{2069}" } else { token }

@@ -1,14 +1,47 @@
-// Where a word that's too wide for a line can be broken. In Japanese, that's a whole paragraph.
+// Breaks a paragraph into lines that fit on the screen.
 import unicode
+import unicode/wrapping
+import ./widths { line_width, text_width }
+
+pub fn wrap(paragraph: Str, font_size: F64) -> List<Text> {
+  if paragraph.is_empty() { return [] }
+  wrapping
+    .at_spaces(paragraph, line_width, text => text_width(text, font_size))
+    .flat_map(line => break_word(line, font_size))
+}
+
+// Breaks a line that has no spaces to break at. In Japanese, that's a whole paragraph. One that
+// fits is returned whole.
+fn break_word(line: Str, font_size: F64) -> List<Text> {
+  if fits(line, font_size) { return [line] }
+
+  var lines: List<Text> = [""], used = 0.0
+  for piece in pieces(line, font_size) {
+    width = text_width(piece, font_size)
+    if used + width > line_width {
+      lines.push("")
+      used = 0.0
+    }
+
+    lines[lines.size - 1].add(piece)
+    used += width
+  }
+
+  lines
+}
+
+fn fits(text: Str, font_size: F64) -> Bool { text_width(text, font_size) <= line_width }
 
 pub fn is_no_break_space(text: Str) -> Bool { text is "\u{a0}" | "\u{2007}" | "\u{202f}" }
 
 // Returns the parts of a word that a line mustn't end inside. What belongs together is only taken
 // apart as far as it has to be to fit on a line.
-pub fn pieces(word: Str, fits: fn(Str) -> Bool) -> List<Text> {
+fn pieces(word: Str, font_size: F64) -> List<Text> {
   var pieces = phrases(word)
   for split in Split.all {
-    pieces = pieces.flat_map(piece => if fits(piece) { [piece] } else { split.parts_of(piece) })
+    pieces = pieces.flat_map(piece => {
+      if fits(piece, font_size) { [piece] } else { split.parts_of(piece) }
+    })
   }
 
   pieces

@@ -6,7 +6,7 @@ import scan
 import unicode
 import ./outline { Outline, OutlineError, StrayPoint }
 import ./real_size { RealSize }
-import ./text/line_breaks
+import ./text/spaces { single_spaced }
 import ./wording
 
 pub data Object {
@@ -181,18 +181,4 @@ fn parse_hold(written: RawJson, name: Str) -> Duration {
 
 fn mistake(name: Str, problem: Str) -> ExhibitError {
   ExhibitError { message: "{name}: {problem}" }
-}
-
-// A no-break space that's alone between two words is kept. Any other spacing there becomes a space.
-fn single_spaced(text: Str) -> Text {
-  var tidy = "", rest = unicode.trim_where(text, character => character.is_space())
-  while not rest.is_empty() {
-    (word, after_word) = unicode.split_prefix_where(rest, character => not character.is_space())
-    (gap, after_gap) = unicode.split_prefix_where(after_word, character => character.is_space())
-    tidy.add(word)
-    tidy.add(if gap.is_empty() or line_breaks.is_no_break_space(gap) { gap } else { " " })
-    rest = after_gap
-  }
-
-  tidy
 }

@@ -4,8 +4,8 @@ import markup
 import ./camera { View, ease, floor, margin, screen_width }
 import ./exhibit { Object }
 import ./layout { Place }
+import ./text/direction { isolated }
 import ./text/widths
-import ./writing { isolated }
 
 // Draws a dimension line along the side that was measured, with the size above the object, and
 // above any row of copies.

@@ -13,7 +13,7 @@ import ./proportion
 import ./ruler
 import ./shots { Caption, Shot }
 import ./text/widths
-import ./writing { directed, isolated }
+import ./text/direction as writing { directed, isolated }
 
 const bright = colors.rgb(0xee, 0xf6, 0xfa)
 

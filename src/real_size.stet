@@ -1,4 +1,5 @@
 // An object's real size, as the curator writes it: "6 cm", "1.1 m tall" or "10.9 km deep".
+import ./text/spaces
 import ./units { Length, Unit }
 
 // This is far wider than nature's range, and narrow enough that the camera's sums can't overflow.
@@ -30,7 +31,7 @@ pub table SizeError | message: Str {
 const number_characters = ascii_set("0123456789.,eE+-")
 
 pub fn RealSize.parse(written: Str) -> RealSize {
-  text = written.replace("\u{a0}", " ")
+  text = written.replace("{spaces.no_break}", " ")
   trimmed = text.trim()
   number_end = trimmed.skip(0, number_characters)
 

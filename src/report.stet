@@ -5,8 +5,8 @@ import ./copies { Copies }
 import ./exhibit { Exhibit }
 import ./film { Film }
 import ./gaps { MaxRatio }
+import ./text/direction { without_isolates }
 import ./units { Length }
-import ./writing { without_isolates }
 
 pub fn running_order(film: Film) -> Text {
   var rows: List<List<Text>> = [["Object", "Size", "Caption at", "For", "Frames"]], elapsed = 0

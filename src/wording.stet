@@ -1,7 +1,7 @@
 // Puts a comparison into words.
 import ./exhibit { Object }
 import ./figures
-import ./writing { isolated }
+import ./text/direction { isolated }
 
 pub table WordingError | message: Str {
   other_braces         | "a comparison's text can only have braces in \{times} and \{size}"

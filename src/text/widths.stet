@@ -1,6 +1,7 @@
 // Estimates how many pixels wide text is on the screen.
 import unicode
 import ../camera
+import ./spaces
 
 pub const line_width = camera.screen_width - 2.0 * camera.margin
 
@@ -20,8 +21,8 @@ fn sixteenths_wide(character: Char) -> Int {
     ' ' | '.' | ',' | '\'' | 'f' | 'i' | 'j' | 'l' | 't' | 'I' => 5
     'm' | 'w' | 'M' | 'W' | '@' | '%' | '—' | '…' => 16
     'a'..='z' | '0'..='9' => 9
-    '\u{a0}' | '\u{202f}' => 5
-    '\u{2007}' => 9  // A figure space is as wide as a digit.
+    spaces.no_break | spaces.narrow_no_break => 5
+    spaces.figure => 9
     'A'..='Z' => 13
     else => match unicode.char_width(character) {
       0 => 0

@@ -1,8 +1,9 @@
 // Keeps Hebrew, Arabic and other right-to-left writing in order, by Unicode's invisible isolates.
 import unicode
-import ./text/line_breaks
+import ./numbers
+import ./spaces
 
-const figure_space = "\u{2007}"
+const figure_space = "{spaces.figure}"
 
 // The text then reads in its own direction, and can't pull a number that follows it out of place.
 pub fn isolated(text: Str) -> Text {
@@ -29,7 +30,7 @@ pub fn directed(line: Str, paragraph: Str) -> Text {
 // from right to left.
 fn with_numbers_in_order(text: Str) -> Text {
   if not text.contains(figure_space) { return text }
-  line_breaks.tokens(text)
+  numbers.split_around(text)
     .map(token => {
       is_grouped = token.contains(figure_space) and not token.starts_with(figure_space)
       if is_grouped { "\u{2068}{token}\u{2069}" } else { token }

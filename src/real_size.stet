@@ -29,9 +29,10 @@ pub table SizeError | message: Str {
 }
 
 const number_characters = ascii_set("0123456789.,eE+-")
+const no_break_space = "{spaces.no_break}"
 
 pub fn RealSize.parse(written: Str) -> RealSize {
-  text = written.replace("{spaces.no_break}", " ")
+  text = written.replace(no_break_space, " ")
   trimmed = text.trim()
   number_end = trimmed.skip(0, number_characters)
 

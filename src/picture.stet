@@ -1,45 +1,26 @@
 // Draws a shot as an SVG frame.
-import colors { Color }
+import colors
 import markup
 import ./backdrop
 import ./camera { View, floor, margin, screen_height, screen_width }
 import ./captions
 import ./copies { Row }
-import ./exhibit { Object }
+import ./drawing { Drawing }
 import ./film { Film }
 import ./labels
-import ./layout { Place }
+import ./palette { ink_of }
 import ./proportion
 import ./ruler
 import ./shots { Caption, Shot }
+import ./text/direction { directed, isolated }
 import ./text/widths
-import ./text/direction as writing { directed, isolated }
 
 const bright = colors.rgb(0xee, 0xf6, 0xfa)
 
-// In Oklab, where black is 0 and white is 1. Pure red is just above this.
-const least_lightness = 0.62
-
-// In pixels. This is just over one of the 1,920 that a frame is saved at, so that even a dot shows.
-const least_visible_line = 0.7
-
-// For objects with no color of their own. Neighbors contrast.
-const palette = [
-  colors.rgb(0x7f, 0xe0, 0xa8),
-  colors.rgb(0xff, 0xd2, 0x7a),
-  colors.rgb(0x7c, 0xc8, 0xff),
-  colors.rgb(0xff, 0x9c, 0x8a),
-  colors.rgb(0xc9, 0xb0, 0xff),
-]
-
 pub fn draw(film: Film, shot: Shot) -> Text {
-  // Every object is drawn to the scale of one view, which is also the ruler's.
-  claim before draw_outline(object, scale, _, _, _, _, _) {
-    proportion.is_to_scale(object, scale, shot.view)
-  }
-
-  claim before define_copy(object, scale, _, _, _, _) {
-    proportion.is_to_scale(object, scale, shot.view)
+  // Every object and copy is drawn to the scale of one view, which is also the ruler's.
+  claim before Drawing.svg(drawing, _) {
+    proportion.is_to_scale(drawing.object, drawing.scale, shot.view)
   }
 
   claim before ruler.draw(view) { identical(view, shot.view) }
@@ -67,22 +48,6 @@ pub fn draw(film: Film, shot: Shot) -> Text {
   frame.xml()
 }
 
-fn color_of(film: Film, scene: Size) -> Color {
-  film.scenes[scene].object.color else palette[scene % palette.size]
-}
-
-// Lines and words have to show against the dark water, so a dark color has white added for them.
-fn ink_of(film: Film, scene: Size) -> Color {
-  var ink = color_of(film, scene)
-  while ink.to_oklab().0 < least_lightness {
-    ink = colors.rgb(lighter(ink.red()), lighter(ink.green()), lighter(ink.blue()))
-  }
-
-  ink
-}
-
-fn lighter(channel: u8) -> u8 { channel.saturating_add(5) }
-
 fn is_on_screen(film: Film, scene: Size, view: View) -> Bool {
   place = film.scenes[scene].stop.place
   place.right() > view.left
@@ -91,45 +56,9 @@ fn is_on_screen(film: Film, scene: Size, view: View) -> Bool {
 }
 
 fn draw_object(film: Film, scene: Size, view: View) -> Html {
-  object = film.scenes[scene].object
   place = film.scenes[scene].stop.place
   (x, y) = (view.screen_x(place.left), floor - view.pixels(place.height))
-  scale = view.pixels(place.width) / object.outline.width
-  proof proportion.fitting_is_to_scale(object, place, view)
-
-  stroke = line_width(place, view) / scale
-  draw_outline(object, scale, x, y, stroke, ink_of(film, scene), color_of(film, scene))
-}
-
-// The line thins as an object shrinks, or it would make a speck look larger than it is. But until
-// the object is called too small to see, the line has to show, since it may be all that there is.
-fn line_width(place: Place, view: View) -> F64 {
-  thinned = min(view.pixels(place.longest_side()) / 50.0, 1.6)
-  if place.is_too_small_to_see(view) { thinned } else { max(thinned, least_visible_line) }
-}
-
-fn draw_outline(
-  object: Object,
-  scale: F64,
-  x: F64,
-  y: F64,
-  stroke: F64,
-  ink: Color,
-  fill: Color,
-) -> Html {
-  """
-    <g class="object" transform="translate({x.round_to(3)} {y.round_to(3)}) scale({scale})" stroke="{ink}" stroke-width="{stroke.round_to(2)}" stroke-linejoin="round" stroke-linecap="round">
-    <title>{object.name}</title>
-    {draw_paths(object, fill)}
-    </g>
-    """
-}
-
-fn draw_paths(object: Object, fill: Color) -> Html {
-  """
-    <path d="{object.outline.closed_paths}" fill="{fill}" fill-opacity="0.45"/>
-    <path d="{object.outline.open_paths}" fill="none"/>
-    """
+  Drawing.of(film, scene, view).svg(:standing(x, y))
 }
 
 // A row is up for as long as its comparison's words are, and fades out with them.
@@ -141,33 +70,12 @@ fn row_for(film: Film, caption: Caption) -> Row? {
 
 // The outline is written once, and each copy refers to it.
 fn draw_row(film: Film, row: Row, view: View, opacity: F64) -> Html {
-  object = film.scenes[row.original].object
-  place = film.scenes[row.original].stop.place
-  scale = view.pixels(place.width) / object.outline.width
-  proof proportion.fitting_is_to_scale(object, place, view)
-
-  stroke = line_width(place, view) / scale
-  (ink, fill) = (ink_of(film, row.original), color_of(film, row.original))
-  length = view.pixels(object.size.meters)
+  drawing = Drawing.of(film, row.original, view)
+  length = view.pixels(drawing.object.size.meters)
   """
-    <defs>{define_copy(object, scale, row.is_turned, stroke, ink, fill)}</defs>
+    <defs>{drawing.svg(:copied(row.is_turned))}</defs>
     <clipPath id="row">{draw_cut(row, view)}</clipPath>
     <g class="copies" clip-path="url(#row)" opacity="{opacity.round_to(3)}">{List.filled_by(row.count, index => draw_copy(row, index, length, view))}</g>
-    """
-}
-
-fn define_copy(
-  object: Object,
-  scale: F64,
-  is_turned: Bool,
-  stroke: F64,
-  ink: Color,
-  fill: Color,
-) -> Html {
-  """
-    <g id="copy" transform="rotate({if is_turned { 90 } else { 0 }}) scale({scale})" stroke="{ink}" stroke-width="{stroke.round_to(2)}" stroke-linejoin="round" stroke-linecap="round">
-    {draw_paths(object, fill)}
-    </g>
     """
 }
 

@@ -1,6 +1,7 @@
 // These tests measure what a viewer would show, and compare it with what the curator wrote.
+import colors { Color }
 import html
-import ./exhibit { Comparison, Exhibit }
+import ./exhibit { Comparison, Exhibit, Object }
 import ./outline { Outline }
 import ./real_size { Direction }
 import ./report
@@ -414,10 +415,6 @@ test "an object has the curator's color, or else one that its neighbor doesn't" 
   marks = frames.flat_map(frame => frame.part("/object"))
   expect marks.all(mark => mark.style.fill == mark.style.stroke and mark.style.fill_opacity > 0.25)
   expect Set.of(marks.map(mark => mark.style.stroke)).keys() is [_, _, "#ff8000"]
-}
-
-test "the colors that the program chooses are light enough to show on dark water" {
-  expect palette.all(color => color.to_oklab().0 > 0.7)
 }
 
 test "a whale that's the color of the water can still be seen, and so can its name" {

@@ -2,6 +2,7 @@
 import ./camera { View }
 import ./film { Scene }
 import ./layout { Place }
+import ./visibility
 
 // Copies of the object in the scene at `original` fill `place`, from its left end or else from the
 // floor. `count` includes a last one that's cut off. They're turned if their own measured side
@@ -35,7 +36,8 @@ pub fn arrange(scenes: [Scene], at: Size, comparison: Size) -> Copies {
   scene = scenes[at]
   original = scene.object.comparisons[comparison].smaller
   box = scenes[original].stop.place
-  if [box.width, box.height].any(side => scene.stop.departure.pixels(side) < 2.0 - allowance) {
+  least = visibility.too_small_below - allowance
+  if [box.width, box.height].any(side => scene.stop.departure.pixels(side) < least) {
     return :too_small
   }
 

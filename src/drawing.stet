@@ -7,6 +7,7 @@ import ./film { Film }
 import ./layout { Place }
 import ./palette
 import ./proportion
+import ./visibility { is_too_small_to_see }
 
 // In pixels. This is just over one of the 1,920 that a frame is saved at, so that even a dot shows.
 const least_visible_line = 0.7
@@ -38,7 +39,7 @@ pub fn Drawing.of(film: Film, scene: Size, view: View) -> Drawing {
 // the object is called too small to see, the line has to show, since it may be all that there is.
 fn line_width(place: Place, view: View) -> F64 {
   thinned = min(view.pixels(place.longest_side()) / 50.0, 1.6)
-  if place.is_too_small_to_see(view) { thinned } else { max(thinned, least_visible_line) }
+  if is_too_small_to_see(place, view) { thinned } else { max(thinned, least_visible_line) }
 }
 
 pub fn Drawing.svg(self, placement: Placement) -> Html {

@@ -179,6 +179,7 @@ fn parse_hold(written: RawJson, name: Str) -> Duration {
   option.time
 }
 
-fn mistake(name: Str, problem: Str) -> ExhibitError {
+// Says what's wrong with the object that has this name.
+pub fn mistake(name: Str, problem: Str) -> ExhibitError {
   ExhibitError { message: "{name}: {problem}" }
 }

@@ -1,7 +1,7 @@
 // The plan of the zoom: a scene for each object, timed to the frame.
 import ./camera { View }
 import ./captions { Page }
-import ./exhibit { Exhibit, ExhibitError, Object }
+import ./exhibit { Exhibit, Object, mistake }
 import ./layout { Stop }
 import ./pace { Pace, is_time_to_read, lasts_for, share_out }
 
@@ -63,12 +63,6 @@ spec fn is_final_rest(scenes: [Scene], at: Int) -> Bool {
   at == scenes.size - 1 and every scene in scenes { scene.object.hold is not none }
 }
 
-// The object's longest side is under this many of the screen's 1,280 pixels as its caption ends.
-spec fn ends_shorter_than(scene: Scene, pixels: F64) -> Bool {
-  (place, view) = (scene.stop.place, scene.stop.departure)
-  max(place.width, place.height) / view.width * 1280.0 < pixels
-}
-
 pub type Film {
   pub readonly title: Text,
   pub readonly pace: Pace,
@@ -85,10 +79,6 @@ pub type Film {
   claim every scene in @scenes { layout.is_place_for(scene.stop.place, scene.object) }
   claim every scene in @scenes { layout.drifts_outward(scene.stop) }
   claim every i in 1..@scenes.size { layout.follows(@scenes[i].stop, @scenes[i - 1].stop) }
-
-pub spec fn has_dwarfed_object(film: Film) -> Bool {
-  any scene in film.scenes { ends_shorter_than(scene, 2.0) }
-}
 
 pub data TooShort { shortest: Duration }
 
@@ -121,19 +111,6 @@ fn readings(object: Object, pace: Pace) -> List<Reading> {
   captions.pages(object).map(page => Reading.briefest(page, pace))
 }
 
-// A hair that's measured by its width can be drawn so long that the camera pulls back far beyond
-// the objects that follow it.
-pub fn Film.check_nothing_is_dwarfed(self) {
-  claim fails == has_dwarfed_object(self)
-
-  dwarfed = @scenes.find_where(scene => scene.stop.place.is_too_small_to_see(scene.stop.departure))
-    else return
-  longest = @scenes[@longest_so_far()[dwarfed - 1]]  // The first object fills the screen.
-  problem = "it would be too small to see after {longest.object.name}"
-  advice = "Crop that outline, or give the size of its longest side"
-  fail ExhibitError { message: "{@scenes[dwarfed].object.name}: {problem}. {advice}" }
-}
-
 // This is about the most that a Duration, and so --time, can be.
 const longest_time = (1us * (1 << 60)).round_down(1s)
 
@@ -146,7 +123,7 @@ pub fn Film.check_length(self) {
     if frames > @pace.frames_within(longest_time) {
       problem =
         "by here, the \"hold\" times make the film too long. It can run for about 36,000 years"
-      fail ExhibitError { message: "{scene.object.name}: {problem}" }
+      fail mistake(scene.object.name, problem)
     }
   }
 }
@@ -157,32 +134,6 @@ pub fn Scene.raised_hold(self, pace: Pace) -> Int? {
   asked = pace.frames_to_cover(try @object.hold)
   needed = @readings.sum(reading => pace.frames_to_read(reading.page.characters))
   if asked < needed { needed } else { none }
-}
-
-// Returns the positions of the scenes whose object is a speck by the time that its caption ends.
-pub fn Film.specks(self) -> List<Size> {
-  claim every at, scene in @scenes { result.has(at) == ends_shorter_than(scene, 16.0) }
-
-  var specks = List<Size>()
-  for at, scene in @scenes {
-    if scene.stop.place.is_speck(scene.stop.departure) { specks.push(at) }
-  }
-
-  specks
-}
-
-// For each scene, returns the position of the drawing with the longest real side up to there, or of
-// the first in a tie. The sides come from different sizes and outlines, so a tie allows for
-// rounding.
-pub fn Film.longest_so_far(self) -> List<Size> {
-  sides = @scenes.map(scene => scene.stop.place.longest_side())
-  var positions = List<Size>(), longest = 0
-  for at, side in sides {
-    if side > sides[longest] * 1.000_000_001 { longest = at }
-    positions.push(longest)
-  }
-
-  positions
 }
 
 pub fn Film.frames(self) -> Int {

@@ -1,11 +1,12 @@
 // The marks that tie words to objects while a caption is up.
 import colors { Color }
 import markup
-import ./camera { View, ease, floor, margin, screen_width }
+import ./camera { View, floor, margin, screen_width }
 import ./exhibit { Object }
 import ./layout { Place }
 import ./text/direction { isolated }
 import ./text/widths
+import ./visibility { is_too_small_to_see }
 
 // Draws a dimension line along the side that was measured, with the size above the object, and
 // above any row of copies.
@@ -35,16 +36,16 @@ pub fn dimension(object: Object, place: Place, row: Place?, view: View, color: C
 // Names the smaller neighbor, below the floor.
 pub fn neighbor(object: Object, place: Place, view: View, color: Color) -> Html {
   x = view.screen_x(place.middle())
-  remark = if place.is_too_small_to_see(view) { " (too small to see)" } else { "" }
+  remark = if is_too_small_to_see(place, view) { " (too small to see)" } else { "" }
   """
     <g class="neighbor"><path d="M{x.round_to(2)} {floor + 5.0}v11" stroke="{color}"/>
     {centered("{isolated(object.name)}, {object.size.label}{remark}", x, floor + 35.0, color)}{locator(place, view, color)}</g>
     """
 }
 
-// A speck is never enlarged to make it visible. It gets a ring around it instead.
+// Draws a ring around an object, if it's a speck.
 fn locator(place: Place, view: View, color: Color) -> Html {
-  opacity = (1.0 - ease(view.pixels(place.longest_side()), 10.0, 16.0)).round_to(2)
+  opacity = visibility.ring_opacity(place, view).round_to(2)
   if opacity == 0.0 { return "" }
   (x, y) = (view.screen_x(place.middle()), floor - view.pixels(place.height) / 2.0)
   """

@@ -24,10 +24,6 @@ pub fn Place.is_measured_upright(self, side: Side) -> Bool {
   }
 }
 
-pub fn Place.is_too_small_to_see(self, view: View) -> Bool { view.pixels(@longest_side()) < 2.0 }
-
-pub fn Place.is_speck(self, view: View) -> Bool { view.pixels(@longest_side()) < 16.0 }
-
 // While the caption is up, the camera drifts from `arrival` to `departure`.
 pub data Stop { place: Place, arrival: View, departure: View }
 

@@ -3,11 +3,12 @@ import cli
 import io
 import system
 import ./exhibit { Exhibit, ExhibitError }
-import ./film { Film, TooShort, has_dwarfed_object, length }
+import ./film { Film, TooShort, length }
 import ./folder
 import ./gaps { MaxRatio }
 import ./pace { Pace, PerSecond }
 import ./report
+import ./visibility { has_object_too_small_to_see }
 
 // Plans one continuous zoom past objects of very different sizes.
 data Options {
@@ -42,8 +43,8 @@ fn run(options: Options) {
   claim before gaps.find(_, max_ratio) { max_ratio == options.gap }
 
   // No film is saved or printed if an object would be under 2 pixels as its caption ends.
-  claim before folder.save(film, _) { not has_dwarfed_object(film) }
-  claim before report.running_order(film) { not has_dwarfed_object(film) }
+  claim before folder.save(film, _) { not has_object_too_small_to_see(film) }
+  claim before report.running_order(film) { not has_object_too_small_to_see(film) }
 
   if options.out is not none {
     folder.check_exhibit_name(options.exhibit.setting().path_text())
@@ -52,7 +53,7 @@ fn run(options: Options) {
   exhibit = Exhibit.parse(io.read(options.exhibit.path()))
   pace = Pace { frame_rate: options.fps, reading_speed: options.reading_speed }
   var film = Film.shortest(exhibit, pace)
-  film.check_nothing_is_dwarfed()
+  visibility.check(film)
   film.check_length()
   if options.time is some(time) { film.stretch_to(time) }
   if options.out is some(out) { folder.save(film, out.path()) }

@@ -9,6 +9,7 @@ import ./proportion
 import ./rows
 import ./ruler
 import ./shots { Shot }
+import ./visibility
 
 pub fn draw(film: Film, shot: Shot) -> Text {
   // Every object and copy is drawn to the scale of one view, which is also the ruler's.
@@ -46,7 +47,7 @@ fn is_on_screen(film: Film, scene: Size, view: View) -> Bool {
   place = film.scenes[scene].stop.place
   place.right() > view.left
     and place.left < view.right()
-    and view.pixels(place.longest_side()) >= 0.05
+    and visibility.is_worth_drawing(place, view)
 }
 
 fn draw_object(film: Film, scene: Size, view: View) -> Html {

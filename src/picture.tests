@@ -345,7 +345,7 @@ test "hundreds of detailed copies don't even triple a frame's size" {
   expect last_page.count("<use ") == 400 and last_page.size < 3 * first_page.size
 }
 
-test "an object's smaller neighbor is beside it, or ringed if it's a speck" (
+test "an object's smaller neighbor is beside it, or ringed if it's too small to see" (
   sketches: Sketches,
   spare: Spare?,
 ) {
@@ -356,18 +356,18 @@ test "an object's smaller neighbor is beside it, or ringed if it's a speck" (
     for frame in frames.filter(each => each.headline == exhibit.objects[i].name) {
       label = frame.part("/caption/neighbor")
       expect label.any(mark => mark.text.starts_with("{smaller}, "))
-      is_called_a_speck = label.any(mark => mark.text.contains("too small to see"))
+      is_called_too_small = label.any(mark => mark.text.contains("too small to see"))
       expect frame.shows_clearly(smaller)
-        or (is_called_a_speck and label.any(mark => mark.kind == :circle))
+        or (is_called_too_small and label.any(mark => mark.kind == :circle))
     }
   }
 }
 
-test "only a speck is called too small to see" {
-  (size, is_speck) = each(("10 m", false), ("10 km", true))
+test "only a neighbor of under 2 pixels is called too small to see" {
+  (size, is_too_small) = each(("10 m", false), ("10 km", true))
   frames = frames_of(Exhibit.new("", [object("1 m"), object(size)]))
   expect frames[frames.size - 1].marks.any(mark => mark.text == "Thing, 1 m (too small to see)")
-    == is_speck
+    == is_too_small
 }
 
 test "however long they are, lines of text stay on screen, clear of objects and of each other" {

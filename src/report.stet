@@ -7,6 +7,7 @@ import ./film { Film }
 import ./gaps { MaxRatio }
 import ./text/direction { without_isolates }
 import ./units { Length }
+import ./visibility
 
 pub fn running_order(film: Film) -> Text {
   var rows: List<List<Text>> = [["Object", "Size", "Caption at", "For", "Frames"]], elapsed = 0
@@ -109,20 +110,15 @@ pub fn warnings(film: Film) -> Text {
 }
 
 fn unseen_neighbors(film: Film) -> List<Text> {
-  var lines = List<Text>()
-  for at in 1..film.scenes.size {
+  visibility.scenes_with_unseen_neighbors(film).map(at => {
     (neighbor, scene) = (film.scenes[at - 1], film.scenes[at])
-    if neighbor.stop.place.is_too_small_to_see(scene.stop.departure) {
-      lines.push("{neighbor.object.name} is too small to see beside {scene.object.name}.")
-    }
-  }
-
-  lines
+    "{neighbor.object.name} is too small to see beside {scene.object.name}."
+  })
 }
 
 fn specks(film: Film) -> List<Text> {
-  longest_so_far = film.longest_so_far()
-  film.specks().map(at => {
+  longest_so_far = visibility.longest_so_far(film)
+  visibility.specks(film).map(at => {
     (speck, longest) = (film.scenes[at], film.scenes[longest_so_far[at - 1]])
     "{speck.object.name} is only a speck during its own caption, after {longest.object.name}."
   })

@@ -39,12 +39,12 @@ fn run(options: Options) {
 
   // The film that's saved or printed is the one that the curator asked for.
   claim before folder.save(film, _) { is_as_asked(film, options) }
-  claim before report.running_order(film) { is_as_asked(film, options) }
+  claim before report.plan(film, _, _) { is_as_asked(film, options) }
   claim before gaps.find(_, max_ratio) { max_ratio == options.gap }
 
   // No film is saved or printed if an object would be under 2 pixels as its caption ends.
   claim before folder.save(film, _) { not has_object_too_small_to_see(film) }
-  claim before report.running_order(film) { not has_object_too_small_to_see(film) }
+  claim before report.plan(film, _, _) { not has_object_too_small_to_see(film) }
 
   if options.out is not none {
     folder.check_exhibit_name(options.exhibit.setting().path_text())
@@ -58,9 +58,7 @@ fn run(options: Options) {
   if options.time is some(time) { film.stretch_to(time) }
   if options.out is some(out) { folder.save(film, out.path()) }
 
-  plan = "{report.running_order(film)}\n{report.gap_list(exhibit, options.gap)}"
-    + report.comparison_list(film)
-    + report.warnings(film)
+  plan = report.plan(film, exhibit, options.gap)
   io.with_stdout(print => print(plan))
   for line in report.raised_holds(film) { io.print_error("krill: {line}") }
 }

@@ -239,7 +239,7 @@ fn expect_row_is_clear(frame: Frame, neighbor: Str) {
 fn expect_true_comparisons(sketches: Sketches, spare: Spare?) -> Int {
   exhibit = exhibit_of(sketches)
   frames = frames_of(exhibit, spare)
-  plan = report.comparison_list(Film.shortest(exhibit, brisk))
+  plan = report.plan(Film.shortest(exhibit, brisk), exhibit, 10.0)
   for at, thing in exhibit.objects {
     sketch = sketch_of(thing.name, sketches)
     for frame in frames.filter(each => each.headline == thing.name) {

@@ -6,33 +6,50 @@ import ./exhibit { Exhibit }
 import ./film { Film }
 import ./gaps { MaxRatio }
 import ./text/direction { without_isolates }
+import ./timeline { Span, Turn }
 import ./units { Length }
 import ./visibility
 
-pub fn running_order(film: Film) -> Text {
-  var rows: List<List<Text>> = [["Object", "Size", "Caption at", "For", "Frames"]], elapsed = 0
-  for scene in film.scenes {
-    start = elapsed + scene.approach_frames
-    elapsed += scene.frames()
+// The plan's sections have a blank line between them. One with nothing to say is left out.
+pub fn plan(film: Film, exhibit: Exhibit, max_ratio: MaxRatio) -> Text {
+  turns = timeline.turns(film)
+  var sections: List<Text> = [
+    running_order(film, turns),
+    gap_list(exhibit, max_ratio),
+    comparison_list(film, turns),
+    warnings(film),
+  ]
+  sections.retain(section => not section.is_empty())
+  sections.join("\n")
+}
+
+fn running_order(film: Film, turns: [Turn]) -> Text {
+  var rows: List<List<Text>> = [["Object", "Size", "Caption at", "For", "Frames"]]
+  for at, scene in film.scenes {
+    caption = turns[at].caption
     rows.push([
       scene.object.name,
       scene.object.size.label,
-      seconds_text(film, start),
-      seconds_text(film, scene.reading_frames()),
-      "{start + 1}-{elapsed}",
+      seconds_text(film, caption.start),
+      seconds_text(film, caption.frames()),
+      range_text(caption),
     ])
   }
 
   lines = unicode.format_table(rows, [:left, :left, :right, :right])
-  frames = "{elapsed.with_noun("frame")} at {film.pace.frame_rate} a second"
-  "{lines}Running time: {seconds_text(film, elapsed)}, in {frames}.\n"
+  total = film.frames()
+  frames = "{total.with_noun("frame")} at {film.pace.frame_rate} a second"
+  "{lines}Running time: {seconds_text(film, total)}, in {frames}.\n"
 }
+
+// Frames are numbered from 1, as they're saved.
+fn range_text(span: Span) -> Text { "{span.start + 1}-{span.end}" }
 
 fn seconds_text(film: Film, frames: Int) -> Text {
   "{film.pace.time_for(frames).float_seconds().to_fixed(1)}s"
 }
 
-pub fn gap_list(exhibit: Exhibit, max_ratio: MaxRatio) -> Text {
+fn gap_list(exhibit: Exhibit, max_ratio: MaxRatio) -> Text {
   found = gaps.find(exhibit.objects, max_ratio)
   too_large = "more than {units.number_text(max_ratio)} times the size of the one before it"
   if found.is_empty() { return "No gaps: no object is {too_large}.\n" }
@@ -73,23 +90,17 @@ fn fewest_digits(is_enough: fn(Int) -> Bool) -> Int {
   count
 }
 
-// There's a blank line before this, if there are any comparisons.
-pub fn comparison_list(film: Film) -> Text {
-  var lines = "", elapsed = 0
+fn comparison_list(film: Film, turns: [Turn]) -> Text {
+  var lines = List<Text>()
   for at, scene in film.scenes {
-    elapsed += scene.approach_frames
-    for readings in scene.readings.chunks_by(reading => reading.page.comparison) {
-      start = elapsed
-      elapsed += readings.sum(reading => reading.frames)
-      comparison = readings[0].page.comparison else continue
+    for comparison, span in turns[at].comparisons {
       outcome = copies_text(copies.arrange(film.scenes, at, comparison))
       words = without_isolates(scene.object.comparisons[comparison].words)
-      line = "{scene.object.name}, frames {start + 1}-{elapsed}, {outcome}: {words}"
-      lines.add("{printf.replace_control_chars(line)}\n")
+      lines.push("{scene.object.name}, frames {range_text(span)}, {outcome}: {words}")
     }
   }
 
-  if lines.is_empty() { "" } else { "\nComparisons:\n{lines}" }
+  if lines.is_empty() { "" } else { "Comparisons:\n{printable(lines)}" }
 }
 
 table copies_text(outcome: Copies) -> Str {
@@ -99,15 +110,7 @@ table copies_text(outcome: Copies) -> Str {
 }
 
 // The gaps don't tell of all these, since an outline can be far longer than its measured side.
-// There's a blank line before them, if there are any.
-pub fn warnings(film: Film) -> Text {
-  var lines = ""
-  for line in unseen_neighbors(film) + specks(film) {
-    lines.add("{printf.replace_control_chars(line)}\n")
-  }
-
-  if lines.is_empty() { "" } else { "\n{lines}" }
-}
+fn warnings(film: Film) -> Text { printable(unseen_neighbors(film) + specks(film)) }
 
 fn unseen_neighbors(film: Film) -> List<Text> {
   visibility.scenes_with_unseen_neighbors(film).map(at => {
@@ -124,7 +127,18 @@ fn specks(film: Film) -> List<Text> {
   })
 }
 
-// These lines aren't part of the plan, whose form doesn't change with holds.
+// Joins lines that have the curator's words in them, which mustn't send commands to the terminal.
+fn printable(lines: [Text]) -> Text {
+  var text = ""
+  for line in lines {
+    text.add(printf.replace_control_chars(line))
+    text.push('\n')
+  }
+
+  text
+}
+
+// These lines are for standard error, and aren't part of the plan.
 pub fn raised_holds(film: Film) -> List<Text> {
   film.scenes.filter_map(scene => {
     needed = seconds_text(film, try scene.raised_hold(film.pace))

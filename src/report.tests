@@ -68,7 +68,11 @@ test "adding objects of the printed sizes closes a gap, whose printed jump is ov
 test "a name can't send commands to the terminal" {
   exhibit = Exhibit.new("", [Object { ..object("1 m"), name: "\u{1b}[2J" }, object("1 km")])
   film = Film.shortest(exhibit, brisk)
-  for printed in [running_order(film), gap_list(exhibit, 10.0), warnings(film)] {
+  for printed in [
+    running_order(film, timeline.turns(film)),
+    gap_list(exhibit, 10.0),
+    warnings(film),
+  ] {
     expect printed.contains("\u{fffd}[2J") and not printed.contains("\u{1b}")
   }
 }
@@ -77,14 +81,15 @@ test "a speck's line can't send commands to the terminal" {
   objects =
     [object("1 m wide", 1, 100), object("1 m")].map(each => Object { ..each, name: "\u{1b}" })
   expect warnings_for(objects)
-    == "\n\u{fffd} is only a speck during its own caption, after \u{fffd}.\n"
+    == "\u{fffd} is only a speck during its own caption, after \u{fffd}.\n"
 }
 
 test "a comparison's line can't send commands to the terminal" {
   comparisons = [Comparison { smaller: 0, words: "\u{1b}[2J" }]
   larger = Object { ..object("2 m"), name: "\u{1b}", comparisons }
-  expect comparison_list(Film.shortest(Exhibit.new("", [object("1 m"), larger]), brisk))
-    == "\nComparisons:\n\u{fffd}, frames 15-18, copies drawn: \u{fffd}[2J\n"
+  film = Film.shortest(Exhibit.new("", [object("1 m"), larger]), brisk)
+  expect comparison_list(film, timeline.turns(film))
+    == "Comparisons:\n\u{fffd}, frames 15-18, copies drawn: \u{fffd}[2J\n"
 }
 
 fn warnings_for(objects: [Object]) -> Text {
@@ -106,7 +111,6 @@ test "a speck comes after the longest of the earlier drawings" {
     hair("Mite", 300, 200),
   ]
   expect warnings_for(objects) == """
-
     Egg is only a speck during its own caption, after Long.
     Mite is only a speck during its own caption, after Longer.
 
@@ -119,5 +123,5 @@ test "of two drawings that are equally long, a speck comes after the first" {
     hair("Second", each(80..90), 7000),
     object("0.1 mm"),
   ]
-  expect warnings_for(objects) == "\nThing is only a speck during its own caption, after First.\n"
+  expect warnings_for(objects) == "Thing is only a speck during its own caption, after First.\n"
 }

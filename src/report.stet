@@ -6,33 +6,33 @@ import ./exhibit { Exhibit }
 import ./film { Film }
 import ./gaps { MaxRatio }
 import ./text/direction { without_isolates }
-import ./timeline { Span, Turn }
+import ./timeline { TimedComparison, Timeline }
 import ./units { Length }
 import ./visibility
 
 // The plan's sections have a blank line between them. One with nothing to say is left out.
 pub fn plan(film: Film, exhibit: Exhibit, max_ratio: MaxRatio) -> Text {
-  turns = timeline.turns(film)
+  timing = Timeline.of(film)
   var sections: List<Text> = [
-    running_order(film, turns),
+    running_order(film, timing),
     gap_list(exhibit, max_ratio),
-    comparison_list(film, turns),
+    comparison_list(film, timing),
     warnings(film),
   ]
   sections.retain(section => not section.is_empty())
   sections.join("\n")
 }
 
-fn running_order(film: Film, turns: [Turn]) -> Text {
+fn running_order(film: Film, timing: Timeline) -> Text {
   var rows: List<List<Text>> = [["Object", "Size", "Caption at", "For", "Frames"]]
   for at, scene in film.scenes {
-    caption = turns[at].caption
+    caption = timing.captions[at]
     rows.push([
       scene.object.name,
       scene.object.size.label,
-      seconds_text(film, caption.start),
+      seconds_text(film, caption.frames_before()),
       seconds_text(film, caption.frames()),
-      range_text(caption),
+      "{caption.first}-{caption.last}",
     ])
   }
 
@@ -41,9 +41,6 @@ fn running_order(film: Film, turns: [Turn]) -> Text {
   frames = "{total.with_noun("frame")} at {film.pace.frame_rate} a second"
   "{lines}Running time: {seconds_text(film, total)}, in {frames}.\n"
 }
-
-// Frames are numbered from 1, as they're saved.
-fn range_text(span: Span) -> Text { "{span.start + 1}-{span.end}" }
 
 fn seconds_text(film: Film, frames: Int) -> Text {
   "{film.pace.time_for(frames).float_seconds().to_fixed(1)}s"
@@ -90,17 +87,16 @@ fn fewest_digits(is_enough: fn(Int) -> Bool) -> Int {
   count
 }
 
-fn comparison_list(film: Film, turns: [Turn]) -> Text {
-  var lines = List<Text>()
-  for at, scene in film.scenes {
-    for comparison, span in turns[at].comparisons {
-      outcome = copies_text(copies.arrange(film.scenes, at, comparison))
-      words = without_isolates(scene.object.comparisons[comparison].words)
-      lines.push("{scene.object.name}, frames {range_text(span)}, {outcome}: {words}")
-    }
+fn comparison_list(film: Film, timing: Timeline) -> Text {
+  var lines = ""
+  for TimedComparison { scene, comparison, span } in timing.comparisons {
+    object = film.scenes[scene].object
+    outcome = copies_text(copies.arrange(film.scenes, scene, comparison))
+    words = without_isolates(object.comparisons[comparison].words)
+    add_line(edit lines, "{object.name}, frames {span.first}-{span.last}, {outcome}: {words}")
   }
 
-  if lines.is_empty() { "" } else { "Comparisons:\n{printable(lines)}" }
+  if lines.is_empty() { "" } else { "Comparisons:\n{lines}" }
 }
 
 table copies_text(outcome: Copies) -> Str {
@@ -110,7 +106,11 @@ table copies_text(outcome: Copies) -> Str {
 }
 
 // The gaps don't tell of all these, since an outline can be far longer than its measured side.
-fn warnings(film: Film) -> Text { printable(unseen_neighbors(film) + specks(film)) }
+fn warnings(film: Film) -> Text {
+  var lines = ""
+  for line in unseen_neighbors(film) + specks(film) { add_line(edit lines, line) }
+  lines
+}
 
 fn unseen_neighbors(film: Film) -> List<Text> {
   visibility.scenes_with_unseen_neighbors(film).map(at => {
@@ -127,15 +127,10 @@ fn specks(film: Film) -> List<Text> {
   })
 }
 
-// Joins lines that have the curator's words in them, which mustn't send commands to the terminal.
-fn printable(lines: [Text]) -> Text {
-  var text = ""
-  for line in lines {
-    text.add(printf.replace_control_chars(line))
-    text.push('\n')
-  }
-
-  text
+// The line has the curator's words in it, which mustn't send commands to the terminal.
+fn add_line(edit lines: Text, line: Str) {
+  lines.add(printf.replace_control_chars(line))
+  lines.push('\n')
 }
 
 // These lines are for standard error, and aren't part of the plan.

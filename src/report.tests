@@ -68,11 +68,7 @@ test "adding objects of the printed sizes closes a gap, whose printed jump is ov
 test "a name can't send commands to the terminal" {
   exhibit = Exhibit.new("", [Object { ..object("1 m"), name: "\u{1b}[2J" }, object("1 km")])
   film = Film.shortest(exhibit, brisk)
-  for printed in [
-    running_order(film, timeline.turns(film)),
-    gap_list(exhibit, 10.0),
-    warnings(film),
-  ] {
+  for printed in [running_order(film, Timeline.of(film)), gap_list(exhibit, 10.0), warnings(film)] {
     expect printed.contains("\u{fffd}[2J") and not printed.contains("\u{1b}")
   }
 }
@@ -88,7 +84,7 @@ test "a comparison's line can't send commands to the terminal" {
   comparisons = [Comparison { smaller: 0, words: "\u{1b}[2J" }]
   larger = Object { ..object("2 m"), name: "\u{1b}", comparisons }
   film = Film.shortest(Exhibit.new("", [object("1 m"), larger]), brisk)
-  expect comparison_list(film, timeline.turns(film))
+  expect comparison_list(film, Timeline.of(film))
     == "Comparisons:\n\u{fffd}, frames 15-18, copies drawn: \u{fffd}[2J\n"
 }
 

@@ -1,30 +1,34 @@
-// When each of a film's captions and comparisons is up, counted in frames from its start.
+// Which of a film's frames each caption and comparison is up for.
 import ./film { Film }
 
-// `start` frames go by before this one's first, and `end` by the time that its last is over.
-pub data Span { start: Int, end: Int }
+// Frames are numbered from 1, as they're saved.
+pub data Span { first: Int, last: Int }
 
-pub fn Span.frames(self) -> Int { @end - @start }
+pub fn Span.frames_before(self) -> Int { @first - 1 }
 
-// A caption's span includes those of its comparisons, which are in the object's order.
-pub data Turn { caption: Span, comparisons: List<Span> }
+pub fn Span.frames(self) -> Int { @last - @frames_before() }
 
-// Returns a turn for each scene.
-pub fn turns(film: Film) -> List<Turn> {
-  var turns = List<Turn>(), elapsed = 0
-  for scene in film.scenes {
+// `scene` and `comparison` are positions, in the film and among that object's comparisons.
+pub data TimedComparison { scene: Size, comparison: Size, span: Span }
+
+// Each scene has a span in `captions`, which takes in those of its comparisons.
+pub data Timeline { captions: List<Span> = [], comparisons: List<TimedComparison> = [] }
+
+pub fn Timeline.of(film: Film) -> Timeline {
+  var timeline = Timeline {}, elapsed = 0
+  for at, scene in film.scenes {
     elapsed += scene.approach_frames
-    caption_start = elapsed
-
-    var comparisons = List<Span>()
+    caption_first = elapsed + 1
     for readings in scene.readings.chunks_by(reading => reading.page.comparison) {
-      start = elapsed
+      first = elapsed + 1
       elapsed += readings.sum(reading => reading.frames)
-      if readings[0].page.comparison is not none { comparisons.push(Span { start, end: elapsed }) }
+      comparison = readings[0].page.comparison else continue
+      span = Span { first, last: elapsed }
+      timeline.comparisons.push(TimedComparison { scene: at, comparison, span })
     }
 
-    turns.push(Turn { caption: Span { start: caption_start, end: elapsed }, comparisons })
+    timeline.captions.push(Span { first: caption_first, last: elapsed })
   }
 
-  turns
+  timeline
 }

@@ -50,6 +50,8 @@ pub data Arc { radii: Point, degrees: F64, is_large: Bool, is_clockwise: Bool }
 // This works where the ellipse is a circle of radius 1. It measures from the arc's start, since a
 // nearly straight arc's center is so far away that rounding there would lose the whole arc.
 pub fn Arc.curves(self, start: Point, end: Point) -> List<Curve> {
+  // path_data.stet has already left out an arc whose ends are written the same. Ends that differ
+  // only after about 15 digits can still be one float, which leaves no chord to measure from.
   if start == end { return [] }
   if @radii.x == 0.0 or @radii.y == 0.0 { return [Curve.line(start, end)] }
 

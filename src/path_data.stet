@@ -63,11 +63,10 @@ fn repeated(letter: u8) -> u8? {
 fn Pen.obey(edit self, letter: u8, edit scanner: Scanner) {
   start = @position.point()
   origin = if letter is 'a'..='z' { @position } else { Position {} }
-  last_control = replace(edit @last_control, :neither)
   match letter.lower_ascii() {
     'm' => {
       @lift()
-      @position = read_position(origin, edit scanner)
+      @go_to(read_position(origin, edit scanner))
       @subpath_start = @position
     }
     'l' => @line_to(read_position(origin, edit scanner))
@@ -75,27 +74,21 @@ fn Pen.obey(edit self, letter: u8, edit scanner: Scanner) {
     'v' => @line_to(Position { x: @position.x, y: read_coordinate(origin.y, edit scanner) })
     'c' => @finish_cubic(origin.point() + read_point(edit scanner), origin, edit scanner)
     's' => {
-      control = if last_control is :cubic(point) { start + (start - point) } else { start }
+      control = if @last_control is :cubic(point) { start + (start - point) } else { start }
       @finish_cubic(control, origin, edit scanner)
     }
     'q' => @finish_quadratic(origin.point() + read_point(edit scanner), origin, edit scanner)
     't' => {
-      control = if last_control is :quadratic(point) { start + (start - point) } else { start }
+      control = if @last_control is :quadratic(point) { start + (start - point) } else { start }
       @finish_quadratic(control, origin, edit scanner)
     }
     'a' => {
       arc = read_arc(edit scanner)
-      end = read_position(origin, edit scanner)
-      if end.is_same_as_written(@position) {
-        @last_control = last_control  // It's as if the arc weren't there.
-      } else {
-        @current.append(arc.curves(start, end.point()))
-        @position = end
-      }
+      @arc_to(arc, read_position(origin, edit scanner))
     }
     'z' => {
       if start != @subpath_start.point() { @line_to(@subpath_start) }
-      @position = @subpath_start
+      @go_to(@subpath_start)
       @lift()
     }
     else => panic("the caller checks that the letter is a command")
@@ -104,22 +97,35 @@ fn Pen.obey(edit self, letter: u8, edit scanner: Scanner) {
 
 fn Pen.line_to(edit self, end: Position) { @draw(Curve.line(@position.point(), end.point()), end) }
 
+// An arc that ends where it starts is as if it weren't there. That goes by the numbers as they're
+// written, since floats can set its ends a little apart, which would draw a whole circle.
+fn Pen.arc_to(edit self, arc: Arc, end: Position) {
+  if end.is_same_as_written(@position) { return }
+  @current.append(arc.curves(@position.point(), end.point()))
+  @go_to(end)
+}
+
 fn Pen.finish_cubic(edit self, first_control: Point, origin: Position, edit scanner: Scanner) {
   second_control = origin.point() + read_point(edit scanner)
   end = read_position(origin, edit scanner)
-  @draw(Curve { start: @position.point(), first_control, second_control, end: end.point() }, end)
-  @last_control = :cubic(second_control)
+  curve = Curve { start: @position.point(), first_control, second_control, end: end.point() }
+  @draw(curve, end, :cubic(second_control))
 }
 
 fn Pen.finish_quadratic(edit self, control: Point, origin: Position, edit scanner: Scanner) {
   end = read_position(origin, edit scanner)
-  @draw(Curve.quadratic(@position.point(), control, end.point()), end)
-  @last_control = :quadratic(control)
+  @draw(Curve.quadratic(@position.point(), control, end.point()), end, :quadratic(control))
 }
 
-fn Pen.draw(edit self, curve: Curve, end: Position) {
+fn Pen.draw(edit self, curve: Curve, end: Position, last_control: LastControl = :neither) {
   @current.push(curve)
+  @go_to(end, last_control)
+}
+
+// Every move goes through this, so that a control point is only kept until the pen next moves.
+fn Pen.go_to(edit self, end: Position, last_control: LastControl = :neither) {
   @position = end
+  @last_control = last_control
 }
 
 fn Pen.lift(edit self) {

@@ -24,6 +24,13 @@ test "each shorthand means the same as its long form" {
   expect parse(short) == parse(long)
 }
 
+test "a curve is only mirrored by the command that comes straight after it" {
+  between = each("M6 0", "L6 0", "h0", "v0", "zM6 0", "z", "A1 1 0 0 1 6 0.5", "a1 1 0 1 1 1e-20 0")
+  (curve, smooth, long) =
+    each(("C1 3 5 3 6 0", "s1 2 3 4", "c0 0 1 2 3 4"), ("Q3 3 6 0", "t3 4", "q0 0 3 4"))
+  expect parse("M6 0{curve}{between}{smooth}") == parse("M6 0{curve}{between}{long}")
+}
+
 test "an arc has two radii, a tilt, two flags and an end" {
   arc = Arc { radii: vec2(9.0, 4.0), degrees: 30.0, is_large: true, is_clockwise: false }
   expect parse("M1 2 A9 4 30 1 0 5 3") == [arc.curves(vec2(1.0, 2.0), vec2(5.0, 3.0))]
@@ -137,4 +144,8 @@ test "where an arc ends goes by every digit that's written" {
     ("M0.1 2h0.2", "-0.3", true),
   )
   expect (parse("{path}A20 20 0 1 0 {end} 2") != parse(path)) == is_drawn
+}
+
+test "an arc draws nothing if its ends differ by less than a float can tell" {
+  expect parse("M0 0H1A20 20 0 1 0 1.00000000000000001 0") == parse("M0 0H1")
 }

@@ -80,6 +80,8 @@ pub fn Exhibit.parse(source: [u8]) -> Exhibit {
   }
 
   var exhibit = Exhibit.new(single_spaced(listing.title), objects)
+
+  // Adding comparisons indexes every name, which would only slow down an exhibit that has none.
   comparing = listing.objects.filter(entry => not entry.compare.is_empty())
   if not comparing.is_empty() { exhibit.add_comparisons(comparing) }
   exhibit

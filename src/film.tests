@@ -55,7 +55,8 @@ test "a hold that's too short to read its caption is raised to the reading time"
   expect timings(film) == [(0, 165 - frames), (35, frames)]
 }
 
-// A slow model of the ticket's rules. Each part ends where its exact share would, rounded down.
+// A slow model of how frames are shared among pages, and among captions. Each part ends where its
+// exact share would, rounded down.
 fn split(frames: Int, weights: [Int]) -> List<Int> {
   ends = List.filled_by(weights.size + 1, at => frames * weights[..at].sum() / weights.sum())
   List.filled_by(weights.size, at => ends[at + 1] - ends[at])

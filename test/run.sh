@@ -32,12 +32,16 @@ expect_text err 'no such file or folder'
 expect_exit 0 "$PROGRAM" --help
 expect_text out usage
 
-# This exhibit has no comparisons. Its film mustn't change with anything that's done for them.
+# These two checksums are records of whole films: the plan and every frame, byte for byte. They don't
+# say that a film is right, only that it hasn't changed. After a change that's meant, look at the new
+# frames, and then record their checksum here.
+
+# The shortest film of an exhibit in several languages.
 expect_exit 0 "$PROGRAM" "$(dirname "$0")/languages.json" --fps 2 --out languages
 cat out languages/*.svg | cksum > checksum
 expect_text checksum '1878817566 897138'
 
-# The ocean has no holds. Its stretched film mustn't change with anything that's done for them.
+# A stretched film of the ocean example, with its comparisons.
 expect_exit 0 "$PROGRAM" "$(dirname "$0")/../examples/ocean.json" --fps 1 --time 4m --out ocean
 cat out ocean/*.svg | cksum > checksum
 expect_text checksum '2752675886 4715872'

@@ -39,7 +39,7 @@ README.md gives the rest.
 
 ### Timing
 - Reading a page takes one second, plus its characters at the reading speed. The first page counts
-  the object's name and size.
+  the object's name and size. A Chinese or Japanese character counts as two.
 - A move takes 1.2 seconds, plus the square root of the number of powers of ten that it crosses. The
   camera never rushes one to meet a running time.
 - The times that are printed are rounded up to a tenth of a second.

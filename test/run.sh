@@ -32,9 +32,9 @@ expect_text err 'no such file or folder'
 expect_exit 0 "$PROGRAM" --help
 expect_text out usage
 
-# These two checksums are records of whole films: the plan and every frame, byte for byte. They don't
-# say that a film is right, only that it hasn't changed. After a change that's meant, look at the new
-# frames, and then record their checksum here.
+# These two checksums are records of whole films: the plan and every frame, byte for byte. They
+# don't say that a film is right, only that it hasn't changed. After a change that's meant, look at
+# the new frames, and then record their checksum here.
 
 # The shortest film of an exhibit in several languages.
 expect_exit 0 "$PROGRAM" "$(dirname "$0")/languages.json" --fps 2 --out languages

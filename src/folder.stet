@@ -4,7 +4,7 @@ import markup
 import ./exhibit { ExhibitError }
 import ./film { Film }
 import ./picture
-import ./shots
+import ./shots { Shot }
 
 const player_name = "play-frames.html"
 const player_script: Html = embed "player.html"
@@ -32,10 +32,15 @@ pub fn save(film: Film, folder: Path) {
   var number = 0
   shots.each_shot(film, shot => {
     number += 1
-    io.save("{folder}/{frame_name(number)}", picture.draw(film, shot), durable: false)
+    save_frame(film, shot, folder, number)
   })
 
   io.save("{folder}/{player_name}", player(film).text(), durable: false)
+}
+
+// Written out in `save`'s closure, this was compiled into the loop over shots, and ran 3% slower.
+fn save_frame(film: Film, shot: Shot, folder: Path, number: Int) {
+  io.save("{folder}/{frame_name(number)}", picture.draw(film, shot), durable: false)
 }
 
 fn player(film: Film) -> Html {

@@ -1,5 +1,4 @@
 // Draws a shot as an SVG frame.
-import hint
 import markup
 import ./backdrop
 import ./camera { View, floor, screen_height, screen_width }
@@ -41,12 +40,6 @@ pub fn draw(film: Film, shot: Shot) -> Text {
     </svg>
 
     """
-  xml_of(frame)
-}
-
-// This reads every byte of every frame, and is slower if it's inlined among the drawing.
-fn xml_of(frame: Html) -> Text {
-  hint.no_inline()
   frame.xml()
 }
 
